@@ -7,6 +7,12 @@ pub type Relation = exactly | at_least | at_most
 // observations from 1 as it accepts them, so the id tells apart two that say the same.
 pub data Observation<K, V> { id: Int, key: K, relation: Relation, value: V }
 
+// A floor holds up the value at its key, and so at every larger key.
+pub fn Observation.is_floor(self) -> Bool { @relation is :exactly | :at_least }
+
+// A ceiling holds down the value at its key, and so at every smaller key.
+pub fn Observation.is_ceiling(self) -> Bool { @relation is :exactly | :at_most }
+
 // Orders observations by key, and those at one key from oldest to newest.
 pub fn Observation.comes_before<K: Ordered, V>(self, other: Observation<K, V>) -> Bool {
   @key < other.key or (@key == other.key and @id < other.id)

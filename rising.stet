@@ -8,6 +8,10 @@ import ./tree { Tree }
 pub type Relation = observation.Relation
 pub type Observation<K, V> = observation.Observation<K, V>
 
+// The least and the most that the value at a key can be. Both are inclusive, and a side that no
+// observation limits is none.
+pub data Bounds<V> { lower: V?, upper: V? }
+
 pub type RisingMap<K: Ordered + Copy + Owned, V: Ordered + Copy + Owned> {
   tree: Tree<K, V>,
   last_id: Int,
@@ -30,6 +34,13 @@ pub fn RisingMap.record(
   @last_id = added.id
   @size += 1
   added
+}
+
+// Returns the tightest bounds on the value at `key`, which needn't have been observed.
+pub fn RisingMap.bounds(self, key: K) -> Bounds<V> {
+  require key == key, "a key can't be NaN"
+
+  Bounds { lower: @tree.lower_bound(key), upper: @tree.upper_bound(key) }
 }
 
 // Returns the current observations in order of key, and those at one key from oldest to newest.

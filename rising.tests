@@ -7,3 +7,52 @@ test "observations are listed by key, and then by age" {
   expect prices.observations() == [small, again, large]
   expect prices.size == 3
 }
+
+// Cents by grams.
+fn parcel_prices() -> RisingMap<Int, Int> {
+  var prices = RisingMap<Int, Int>.new()
+  _ = prices.record(500, :exactly, 420)
+  _ = prices.record(2000, :exactly, 900)
+  prices
+}
+
+test "nothing limits the values of an empty map" {
+  expect RisingMap<Int, Int>.new().bounds(0) == Bounds { lower: none, upper: none }
+}
+
+test "exact values bound the keys around them" {
+  prices = parcel_prices()
+  expect prices.bounds(499) == Bounds { lower: none, upper: 420 }
+  expect prices.bounds(500) == Bounds { lower: 420, upper: 420 }
+  expect prices.bounds(501) == Bounds { lower: 420, upper: 900 }
+  expect prices.bounds(2001) == Bounds { lower: 900, upper: none }
+}
+
+test "a lower bound reaches larger keys, and an upper bound smaller ones" {
+  var prices = parcel_prices()
+  _ = prices.record(1000, :at_least, 600)
+  _ = prices.record(1000, :at_most, 700)
+  expect prices.bounds(999) == Bounds { lower: 420, upper: 700 }
+  expect prices.bounds(1000) == Bounds { lower: 600, upper: 700 }
+  expect prices.bounds(1001) == Bounds { lower: 600, upper: 900 }
+}
+
+test "a weak observation nearby doesn't hide a strong one further off" {
+  var prices = parcel_prices()
+  _ = prices.record(999, :at_least, 1)
+  _ = prices.record(1001, :at_most, 5000)
+  expect prices.bounds(1000) == Bounds { lower: 420, upper: 900 }
+}
+
+test "keys and values can be of any ordered type, and at its limits" {
+  var words = RisingMap<F64, Text>.new()
+  _ = words.record(-F64.infinity(), :at_least, "")
+  _ = words.record(0.0, :exactly, "mango")
+  expect words.bounds(-0.0) == Bounds<Text> { lower: "mango", upper: "mango" }
+  expect words.bounds(-0.5) == Bounds<Text> { lower: "", upper: "mango" }
+
+  var wide = RisingMap<Int, Int>.new()
+  _ = wide.record(Int.min_value(), :exactly, Int.min_value())
+  _ = wide.record(Int.max_value(), :exactly, Int.max_value())
+  expect wide.bounds(0) == Bounds { lower: Int.min_value(), upper: Int.max_value() }
+}

@@ -1,4 +1,7 @@
 // An AVL tree of observations, in the order of `Observation.comes_before`.
+//
+// It keeps every observation, even one that stronger ones make redundant. Each node knows the
+// highest floor and the lowest ceiling in its subtree, so a search follows a single path down.
 
 import ./observation { Observation }
 
@@ -9,6 +12,8 @@ pub type Node<K: Ordered + Copy + Owned, V: Ordered + Copy + Owned> {
   observation: Observation<K, V>,
   right: Tree<K, V>,
   height: Size,
+  highest_floor: V?,
+  lowest_ceiling: V?,
 }
 
 // Returns the tree with one more observation, whose id mustn't be in it yet.
@@ -22,6 +27,23 @@ pub fn Tree.adding(take self, take added: Observation<K, V>) -> Tree<K, V> {
   }
 }
 
+// Returns the highest value of any floor at `key` or a smaller key.
+pub fn Tree.lower_bound(self, key: K) -> V? {
+  :branch(node) = self else return none
+  if key < node.observation.key { return node.left.lower_bound(key) }
+  higher(higher(node.left.highest_floor(), floor_of(node.observation)), node.right.lower_bound(key))
+}
+
+// Returns the lowest value of any ceiling at `key` or a larger key.
+pub fn Tree.upper_bound(self, key: K) -> V? {
+  :branch(node) = self else return none
+  if key > node.observation.key { return node.right.upper_bound(key) }
+  lower(
+    node.left.upper_bound(key),
+    lower(ceiling_of(node.observation), node.right.lowest_ceiling()),
+  )
+}
+
 // Pushes a copy of each observation, in order.
 pub fn Tree.append_to(self, edit list: List<Observation<K, V>>) {
   :branch(node) = self else return
@@ -32,6 +54,14 @@ pub fn Tree.append_to(self, edit list: List<Observation<K, V>>) {
 
 fn Tree.height(self) -> Size {
   if self is :branch(node) { node.height } else { 0 }
+}
+
+fn Tree.highest_floor(self) -> V? {
+  if self is :branch(node) { node.highest_floor } else { none }
+}
+
+fn Tree.lowest_ceiling(self) -> V? {
+  if self is :branch(node) { node.lowest_ceiling } else { none }
 }
 
 // Joins two trees whose heights differ by at most 2, and rotates them if it's as much as that.
@@ -62,11 +92,30 @@ fn joined<K: Ordered + Copy + Owned, V: Ordered + Copy + Owned>(
   take right: Tree<K, V>,
 ) -> Tree<K, V> {
   height = max(left.height(), right.height()) + 1
-  :branch(Node { left, observation, right, height })
+  highest_floor = higher(higher(left.highest_floor(), floor_of(observation)), right.highest_floor())
+  lowest_ceiling =
+    lower(left.lowest_ceiling(), lower(ceiling_of(observation), right.lowest_ceiling()))
+  :branch(Node { left, observation, right, height, highest_floor, lowest_ceiling })
 }
 
 fn Tree.parts(take self) -> (Tree<K, V>, Observation<K, V>, Tree<K, V>) {
   :branch(node) = take self else panic("a tree that's taller than another isn't empty")
   Node { left, observation, right, .. } = take node
   (left, observation, right)
+}
+
+fn floor_of<K, V: Copy>(observation: Observation<K, V>) -> V? {
+  if observation.is_floor() { observation.value } else { none }
+}
+
+fn ceiling_of<K, V: Copy>(observation: Observation<K, V>) -> V? {
+  if observation.is_ceiling() { observation.value } else { none }
+}
+
+fn higher<V: Ordered>(take a: V?, take b: V?) -> V? {
+  if a is some(first) and (b is none or (b is some(second) and first >= second)) { a } else { b }
+}
+
+fn lower<V: Ordered>(take a: V?, take b: V?) -> V? {
+  if a is some(first) and (b is none or (b is some(second) and first <= second)) { a } else { b }
 }
