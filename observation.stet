@@ -1,7 +1,11 @@
 // What a user has seen of the value at one key.
 
 // How the true value relates to the one that was recorded.
-pub type Relation = exactly | at_least | at_most
+pub table Relation | words: Str {
+  exactly          | "exactly"
+  at_least         | "at least"
+  at_most          | "at most"
+}
 
 // Says that the value at `key` is exactly, at least or at most `value`. A map numbers its
 // observations from 1 as it accepts them, so the id tells apart two that say the same.
@@ -16,4 +20,8 @@ pub fn Observation.is_ceiling(self) -> Bool { @relation is :exactly | :at_most }
 // Orders observations by key, and those at one key from oldest to newest.
 pub fn Observation.comes_before<K: Ordered, V>(self, other: Observation<K, V>) -> Bool {
   @key < other.key or (@key == other.key and @id < other.id)
+}
+
+Observation<K: Shown, V: Shown> is Shown {
+  fn text(self) -> Text { "{@relation.words} {@value} at {@key}" }
 }

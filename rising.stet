@@ -12,6 +12,14 @@ pub type Observation<K, V> = observation.Observation<K, V>
 // observation limits is none.
 pub data Bounds<V> { lower: V?, upper: V? }
 
+// The failure for an observation that can't be true together with a current one. If it opposes
+// several, this names one that sets the bound that it breaks.
+pub data Contradiction<K, V> { opposing: Observation<K, V> }
+
+Contradiction<K: Shown, V: Shown> is Shown {
+  fn text(self) -> Text { "it contradicts observation {@opposing.id}: {@opposing}" }
+}
+
 pub type RisingMap<K: Ordered + Copy + Owned, V: Ordered + Copy + Owned> {
   tree: Tree<K, V>,
   last_id: Int,
@@ -20,16 +28,18 @@ pub type RisingMap<K: Ordered + Copy + Owned, V: Ordered + Copy + Owned> {
 
 pub fn RisingMap.new() -> RisingMap<K, V> { RisingMap { tree: :empty, last_id: 0, size: 0 } }
 
-// Records that the value at `key` is exactly, at least or at most `value`.
+// Records that the value at `key` is exactly, at least or at most `value`. If that contradicts
+// the current observations, it fails and changes nothing.
 pub fn RisingMap.record(
   edit self,
   take key: K,
   relation: Relation,
   take value: V,
-) -> Observation<K, V> {
+) -> Observation<K, V> fails Contradiction<K, V> {
   require key == key and value == value, "a key or a value can't be NaN"
 
   added = Observation { id: @last_id + 1, key, relation, value }
+  if @opponent_of(added) is some(opposing) { fail Contradiction { opposing } }
   @tree = replace(edit @tree, :empty).adding(added)
   @last_id = added.id
   @size += 1
@@ -48,4 +58,17 @@ pub fn RisingMap.observations(self) -> List<Observation<K, V>> {
   var list = List<Observation<K, V>>()
   @tree.append_to(edit list)
   list
+}
+
+// Returns an observation that sets a bound which `added` breaks, if it breaks one.
+fn RisingMap.opponent_of(self, added: Observation<K, V>) -> Observation<K, V>? {
+  if added.is_ceiling() and @tree.lower_bound(added.key) is some(lower) and added.value < lower {
+    return @tree.first_floor(lower)
+  }
+
+  if added.is_floor() and @tree.upper_bound(added.key) is some(upper) and added.value > upper {
+    return @tree.last_ceiling(upper, or_equal: true)
+  }
+
+  none
 }

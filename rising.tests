@@ -1,3 +1,6 @@
+import sim
+import tasks
+
 test "observations are listed by key, and then by age" {
   var prices = RisingMap<Int, Int>.new()
   large = prices.record(2000, :exactly, 900)
@@ -55,4 +58,66 @@ test "keys and values can be of any ordered type, and at its limits" {
   _ = wide.record(Int.min_value(), :exactly, Int.min_value())
   _ = wide.record(Int.max_value(), :exactly, Int.max_value())
   expect wide.bounds(0) == Bounds { lower: Int.min_value(), upper: Int.max_value() }
+}
+
+test "a value that would fall is refused, and its opponent is named" {
+  var prices = parcel_prices()
+  [small, large] = prices.observations() else panic("two were recorded")
+  before = copy prices
+  expect prices.record(1000, each(:exactly, :at_most), 419) fails Contradiction {
+    opposing: Observation { id: 1, .. },
+  }
+
+  expect prices.record(1000, each(:exactly, :at_least), 901) fails Contradiction {
+    opposing: Observation { id: 2, .. },
+  }
+
+  expect prices == before and prices.observations() == [small, large]
+}
+
+test "a key can't have two values" {
+  var prices = parcel_prices()
+  expect prices.record(500, :exactly, each(419, 421)) fails Contradiction {
+    opposing: Observation { id: 1, .. },
+  }
+}
+
+test "values may stay level" {
+  var prices = parcel_prices()
+  _ = prices.record(1000, each(Relation.all), each(420, 900))
+  expect prices.size == 3
+}
+
+test "the opponent that's named is the strongest, and not the nearest or the newest" {
+  var prices = parcel_prices()
+  _ = prices.record(900, :at_least, 400)
+  _ = prices.record(1100, :at_most, 950)
+  expect refusal(prices, 1000, 0) == "it contradicts observation 1: exactly 420 at 500"
+  expect refusal(prices, 1000, 9999) == "it contradicts observation 2: exactly 900 at 2000"
+}
+
+fn refusal(take map: RisingMap<Int, Int>, key: Int, value: Int) -> Text {
+  _ = map.record(key, :exactly, value) catch e { return "{e}" }
+  "accepted"
+}
+
+test "NaN has no place in the order, so it's a caller's mistake" {
+  sim.allow_panics(3)
+  nan = 0.0 / 0.0
+  expect panics(() => {
+    var map = RisingMap<F64, F64>.new()
+    _ = map.record(nan, :exactly, 1.0) catch _ {}
+  })
+
+  expect panics(() => {
+    var map = RisingMap<F64, F64>.new()
+    _ = map.record(1.0, :exactly, nan) catch _ {}
+  })
+
+  expect panics(() => { _ = RisingMap<F64, F64>.new().bounds(nan) })
+}
+
+fn panics(call: fn()) -> Bool {
+  tasks.isolated(call) catch _ { return true }
+  false
 }

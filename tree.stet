@@ -44,6 +44,25 @@ pub fn Tree.upper_bound(self, key: K) -> V? {
   )
 }
 
+// Returns the first floor whose value is at least `limit`.
+pub fn Tree.first_floor(self, limit: V) -> Observation<K, V>? {
+  :branch(node) = self else return none
+  if is_at_least(node.left.highest_floor(), limit) { return node.left.first_floor(limit) }
+  if is_at_least(floor_of(node.observation), limit) { return node.observation }
+  node.right.first_floor(limit)
+}
+
+// Returns the last ceiling whose value is below `limit`, or equal to it if that's allowed.
+pub fn Tree.last_ceiling(self, limit: V, or_equal: Bool) -> Observation<K, V>? {
+  :branch(node) = self else return none
+  if is_below(node.right.lowest_ceiling(), limit, or_equal) {
+    return node.right.last_ceiling(limit, or_equal)
+  }
+
+  if is_below(ceiling_of(node.observation), limit, or_equal) { return node.observation }
+  node.left.last_ceiling(limit, or_equal)
+}
+
 // Pushes a copy of each observation, in order.
 pub fn Tree.append_to(self, edit list: List<Observation<K, V>>) {
   :branch(node) = self else return
@@ -118,4 +137,10 @@ fn higher<V: Ordered>(take a: V?, take b: V?) -> V? {
 
 fn lower<V: Ordered>(take a: V?, take b: V?) -> V? {
   if a is some(first) and (b is none or (b is some(second) and first <= second)) { a } else { b }
+}
+
+fn is_at_least<V: Ordered>(floor: V?, limit: V) -> Bool { floor is some(value) and value >= limit }
+
+fn is_below<V: Ordered>(ceiling: V?, limit: V, or_equal: Bool) -> Bool {
+  ceiling is some(value) and (value < limit or (or_equal and value == limit))
 }
