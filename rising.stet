@@ -46,6 +46,18 @@ pub fn RisingMap.record(
   added
 }
 
+// Takes back an observation, so that the map answers as if it had never been recorded. Returns
+// false, and changes nothing, if it isn't a current one.
+pub fn RisingMap.withdraw(edit self, withdrawn: Observation<K, V>) -> Bool {
+  if not @has(withdrawn) { return false }
+  @tree = replace(edit @tree, :empty).removing(withdrawn)
+  @size -= 1
+  true
+}
+
+// Whether an observation has been recorded, and hasn't been withdrawn since.
+pub fn RisingMap.has(self, sought: Observation<K, V>) -> Bool { @tree.has(sought) }
+
 // Returns the tightest bounds on the value at `key`, which needn't have been observed.
 pub fn RisingMap.bounds(self, key: K) -> Bounds<V> {
   require key == key, "a key can't be NaN"

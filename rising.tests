@@ -101,6 +101,40 @@ fn refusal(take map: RisingMap<Int, Int>, key: Int, value: Int) -> Text {
   "accepted"
 }
 
+test "a redundant observation takes effect when the stronger one is withdrawn" {
+  var prices = RisingMap<Int, Int>.new()
+  _ = prices.record(800, :at_least, 300)
+  strong = prices.record(500, :exactly, 420)
+  _ = prices.record(400, :at_most, 450)
+  expect prices.bounds(800).lower == 420 and prices.bounds(400).upper == 420
+  expect prices.withdraw(strong)
+  expect prices.bounds(800).lower == 300 and prices.bounds(400).upper == 450
+  expect refusal(prices, 900, 299) == "it contradicts observation 1: at least 300 at 800"
+}
+
+test "withdrawing twice doesn't take away someone else's equal observation" {
+  var prices = RisingMap<Int, Int>.new()
+  mine = prices.record(500, :exactly, 420)
+  theirs = prices.record(500, :exactly, 420)
+  expect prices.withdraw(mine)
+  later = prices.record(500, :exactly, 420)
+  expect not prices.withdraw(mine)
+  expect prices.observations() == [theirs, later] and prices.size == 2
+}
+
+test "an observation of another map isn't mistaken for one with the same id" {
+  var prices = parcel_prices(), others = RisingMap<Int, Int>.new()
+  expect not prices.withdraw(others.record(500, :exactly, 421))
+  expect prices == parcel_prices()
+}
+
+test "withdrawing the opponent makes room for a correction" {
+  var prices = parcel_prices()
+  _ = prices.record(2000, :exactly, 950) catch e { expect prices.withdraw(e.opposing) }
+  _ = prices.record(2000, :exactly, 950)
+  expect prices.bounds(2000) == Bounds { lower: 950, upper: 950 }
+}
+
 test "NaN has no place in the order, so it's a caller's mistake" {
   sim.allow_panics(3)
   nan = 0.0 / 0.0

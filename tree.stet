@@ -18,13 +18,42 @@ pub type Node<K: Ordered + Copy + Owned, V: Ordered + Copy + Owned> {
 
 // Returns the tree with one more observation, whose id mustn't be in it yet.
 pub fn Tree.adding(take self, take added: Observation<K, V>) -> Tree<K, V> {
-  :branch(node) = take self else return joined(:empty, added, :empty)
-  Node { left, observation, right, .. } = take node
+  if self is :empty { return joined(:empty, added, :empty) }
+  (left, observation, right) = @parts()
   if added.comes_before(observation) {
     balanced(left.adding(added), observation, right)
   } else {
     balanced(left, observation, right.adding(added))
   }
+}
+
+pub fn Tree.has(self, sought: Observation<K, V>) -> Bool {
+  :branch(node) = self else return false
+  if sought == node.observation { return true }
+  if sought.comes_before(node.observation) { node.left.has(sought) } else { node.right.has(sought) }
+}
+
+// Returns the tree without an observation.
+pub fn Tree.removing(take self, removed: Observation<K, V>) -> Tree<K, V> {
+  if self is :empty { return :empty }
+  (left, observation, right) = @parts()
+  if removed == observation {
+    if right is :empty { return left }
+    (successor, rest) = right.split_first()
+    balanced(left, successor, rest)
+  } else if removed.comes_before(observation) {
+    balanced(left.removing(removed), observation, right)
+  } else {
+    balanced(left, observation, right.removing(removed))
+  }
+}
+
+// Returns the first observation of a tree that isn't empty, and a tree of the others.
+fn Tree.split_first(take self) -> (Observation<K, V>, Tree<K, V>) {
+  (left, observation, right) = @parts()
+  if left is :empty { return (observation, right) }
+  (first, rest) = left.split_first()
+  (first, balanced(rest, observation, right))
 }
 
 // Returns the highest value of any floor at `key` or a smaller key.
@@ -118,7 +147,7 @@ fn joined<K: Ordered + Copy + Owned, V: Ordered + Copy + Owned>(
 }
 
 fn Tree.parts(take self) -> (Tree<K, V>, Observation<K, V>, Tree<K, V>) {
-  :branch(node) = take self else panic("a tree that's taller than another isn't empty")
+  :branch(node) = take self else panic("an empty tree has no parts")
   Node { left, observation, right, .. } = take node
   (left, observation, right)
 }

@@ -30,3 +30,14 @@ test "rising, falling and equal keys all make a shallow tree" {
   for id in 0..1023 { tree = tree.adding(reading(id, id * step)) }
   expect checked_height(tree) == 10
 }
+
+test "a tree stays balanced as it shrinks" (keys: List<u8>, picks: List<u8>) {
+  var tree = Tree<Int, Int>.empty, left = List.filled_by(keys.size, id => reading(id, keys[id]))
+  for added in left { tree = tree.adding(added) }
+  for pick in picks.first_items(keys.size) {
+    removed = left.remove(Int(pick) % left.size)
+    tree = tree.removing(removed)
+    expect checked_height(tree) == tree.height()
+    expect not tree.has(removed) and left.all(kept => tree.has(kept))
+  }
+}
