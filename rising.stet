@@ -12,6 +12,19 @@ pub type Observation<K, V> = observation.Observation<K, V>
 // observation limits is none.
 pub data Bounds<V> { lower: V?, upper: V? }
 
+// Where a target is first reached: at a key greater than `after`, and no greater than
+// `no_later_than`. A side that no observation limits is none. Without `no_later_than`, it may never
+// be reached.
+pub data Bracket<K> { after: K?, no_later_than: K? }
+
+// Whether it's still unknown if the value at `key` reaches the target. Only measuring such a key
+// can narrow the bracket.
+pub fn Bracket.is_in_doubt<K: Ordered>(self, key: K) -> Bool {
+  if @after is some(short) and key <= short { return false }
+  if @no_later_than is some(reached) and key >= reached { return false }
+  true
+}
+
 // The failure for an observation that can't be true together with a current one. If it opposes
 // several, this names one that sets the bound that it breaks.
 pub data Contradiction<K, V> { opposing: Observation<K, V> }
@@ -63,6 +76,16 @@ pub fn RisingMap.bounds(self, key: K) -> Bounds<V> {
   require key == key, "a key can't be NaN"
 
   Bounds { lower: @tree.lower_bound(key), upper: @tree.upper_bound(key) }
+}
+
+// Returns the narrowest bracket around the first key whose value is at least `target`.
+pub fn RisingMap.bracket(self, target: V) -> Bracket<K> {
+  require target == target, "a target can't be NaN"
+
+  Bracket {
+    after: @tree.last_ceiling(target, or_equal: false)?.key,
+    no_later_than: @tree.first_floor(target)?.key,
+  }
 }
 
 // Returns the current observations in order of key, and those at one key from oldest to newest.

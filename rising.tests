@@ -135,8 +135,34 @@ test "withdrawing the opponent makes room for a correction" {
   expect prices.bounds(2000) == Bounds { lower: 950, upper: 950 }
 }
 
+test "a bracket runs from the last key that falls short to the first that doesn't" {
+  prices = parcel_prices()
+  expect prices.bracket(420) == Bracket { after: none, no_later_than: 500 }
+  expect prices.bracket(421) == Bracket { after: 500, no_later_than: 2000 }
+  expect prices.bracket(900) == Bracket { after: 500, no_later_than: 2000 }
+  expect prices.bracket(901) == Bracket { after: 2000, no_later_than: none }
+  expect RisingMap<Int, Int>.new().bracket(0) == Bracket { after: none, no_later_than: none }
+}
+
+test "only a bound that settles its key narrows a bracket" {
+  var prices = parcel_prices()
+  _ = prices.record(1000, :at_least, 599)
+  _ = prices.record(1000, :at_most, 600)
+  expect prices.bracket(600) == Bracket { after: 500, no_later_than: 2000 }
+  _ = prices.record(800, :at_most, 599)
+  reached = prices.record(1200, :at_least, 600)
+  expect prices.bracket(600) == Bracket { after: 800, no_later_than: 1200 }
+  expect prices.withdraw(reached)
+  expect prices.bracket(600) == Bracket { after: 800, no_later_than: 2000 }
+}
+
+test "neither end of a bracket is in doubt" {
+  bracket = parcel_prices().bracket(600)
+  expect [499, 500, 501, 1999, 2000, 2001].filter(key => bracket.is_in_doubt(key)) == [501, 1999]
+}
+
 test "NaN has no place in the order, so it's a caller's mistake" {
-  sim.allow_panics(3)
+  sim.allow_panics(4)
   nan = 0.0 / 0.0
   expect panics(() => {
     var map = RisingMap<F64, F64>.new()
@@ -149,6 +175,7 @@ test "NaN has no place in the order, so it's a caller's mistake" {
   })
 
   expect panics(() => { _ = RisingMap<F64, F64>.new().bounds(nan) })
+  expect panics(() => { _ = RisingMap<F64, F64>.new().bracket(nan) })
 }
 
 fn panics(call: fn()) -> Bool {
