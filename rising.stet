@@ -88,6 +88,20 @@ pub fn RisingMap.bracket(self, target: V) -> Bracket<K> {
   }
 }
 
+// Chooses the candidate to measure next, to narrow `bracket(target)`. It's the middle one of those
+// that are in doubt, so any exact value there settles at least half of them. Returns none if no
+// candidate is in doubt. They may come in any order, and repeats count once.
+pub fn RisingMap.propose(self, target: V, candidates: [K]) -> K? {
+  require candidates.all(key => key == key), "a key can't be NaN"
+
+  bracket = @bracket(target)
+  var in_doubt = candidates.filter(key => bracket.is_in_doubt(key))
+  if in_doubt.is_empty() { return none }
+  in_doubt.sort()
+  in_doubt.dedup()
+  in_doubt[(in_doubt.size - 1) / 2]
+}
+
 // Returns the current observations in order of key, and those at one key from oldest to newest.
 pub fn RisingMap.observations(self) -> List<Observation<K, V>> {
   var list = List<Observation<K, V>>()

@@ -161,8 +161,34 @@ test "neither end of a bracket is in doubt" {
   expect [499, 500, 501, 1999, 2000, 2001].filter(key => bracket.is_in_doubt(key)) == [501, 1999]
 }
 
+test "the proposal is the middle one of the candidates that are in doubt" {
+  prices = parcel_prices()
+  expect prices.propose(600, [1900, 100, 600, 200, 700, 300]) == 700
+  expect prices.propose(600, [600, 600, 600, 600, 700, 800]) == 700
+  expect prices.propose(600, [700, 600]) == 600
+  expect prices.propose(901, [100, 3000]) == 3000
+}
+
+test "nothing is proposed when no candidate can help" {
+  expect parcel_prices().propose(600, []) is none
+  expect parcel_prices().propose(600, [100, 500, 2000, 3000]) is none
+}
+
+test "following the proposals finds the first of 127 keys in 7 measurements" {
+  first = each(0..=127)
+  keys = List.filled_by(127, key => key)
+  var map = RisingMap<Int, Int>.new()
+  while map.propose(1, keys) is some(key) {
+    _ = map.record(key, :exactly, if key >= first { 1 } else { 0 })
+  }
+
+  expect map.size == 7
+  expect map.bracket(1).after == keys.get(first - 1)
+  expect map.bracket(1).no_later_than == keys.get(first)
+}
+
 test "NaN has no place in the order, so it's a caller's mistake" {
-  sim.allow_panics(4)
+  sim.allow_panics(5)
   nan = 0.0 / 0.0
   expect panics(() => {
     var map = RisingMap<F64, F64>.new()
@@ -176,6 +202,7 @@ test "NaN has no place in the order, so it's a caller's mistake" {
 
   expect panics(() => { _ = RisingMap<F64, F64>.new().bounds(nan) })
   expect panics(() => { _ = RisingMap<F64, F64>.new().bracket(nan) })
+  expect panics(() => { _ = RisingMap<F64, F64>.new().propose(1.0, [nan]) })
 }
 
 fn panics(call: fn()) -> Bool {
