@@ -38,6 +38,9 @@ pub type RisingMap<K: Ordered + Copy + Owned, V: Ordered + Copy + Owned> {
   last_id: Int,
   pub readonly size: Size,  // The number of current observations.
 }
+  claim every seen: Observation<K, V> {
+    if @tree.holds(seen) { seen.id <= @last_id }
+  }
 
 pub fn RisingMap.new() -> RisingMap<K, V> { RisingMap { tree: :empty, last_id: 0, size: 0 } }
 

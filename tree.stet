@@ -15,9 +15,41 @@ pub type Node<K: Ordered + Copy + Owned, V: Ordered + Copy + Owned> {
   highest_floor: V?,
   lowest_ceiling: V?,
 }
+  claim are_in_order(@left, @observation, @right)
+  claim @height == max(@left.height(), @right.height()) + 1
+  claim (@left.height() - @right.height()).abs() <= 1
+
+// Whether an observation is anywhere in the tree. Unlike `has`, it doesn't rely on their order.
+pub spec fn Tree.holds(self, seen: Observation<K, V>) -> Bool {
+  self is :branch(node)
+    and (node.left.holds(seen) or node.observation == seen or node.right.holds(seen))
+}
+
+spec fn are_in_order<K: Ordered + Copy + Owned, V: Ordered + Copy + Owned>(
+  left: Tree<K, V>,
+  middle: Observation<K, V>,
+  right: Tree<K, V>,
+) -> Bool {
+  (every seen: Observation<K, V> {
+    if left.holds(seen) { seen.comes_before(middle) }
+  })
+    and every seen: Observation<K, V> {
+      if right.holds(seen) { middle.comes_before(seen) }
+    }
+}
 
 // Returns the tree with one more observation, whose id mustn't be in it yet.
 pub fn Tree.adding(take self, take added: Observation<K, V>) -> Tree<K, V> {
+  proved require every seen: Observation<K, V> {
+    if @holds(seen) { seen.id != added.id }
+  }
+
+  claim every seen: Observation<K, V> {
+    result.holds(seen) == ((old self).holds(seen) or seen == old added)
+  }
+
+  claim 0 <= result.height() - (old self).height() <= 1
+
   if self is :empty { return joined(:empty, added, :empty) }
   (left, observation, right) = @parts()
   if added.comes_before(observation) {
@@ -28,6 +60,8 @@ pub fn Tree.adding(take self, take added: Observation<K, V>) -> Tree<K, V> {
 }
 
 pub fn Tree.has(self, sought: Observation<K, V>) -> Bool {
+  claim result == @holds(sought)
+
   :branch(node) = self else return false
   if sought == node.observation { return true }
   if sought.comes_before(node.observation) { node.left.has(sought) } else { node.right.has(sought) }
@@ -35,6 +69,12 @@ pub fn Tree.has(self, sought: Observation<K, V>) -> Bool {
 
 // Returns the tree without an observation.
 pub fn Tree.removing(take self, removed: Observation<K, V>) -> Tree<K, V> {
+  claim every seen: Observation<K, V> {
+    result.holds(seen) == ((old self).holds(seen) and seen != removed)
+  }
+
+  claim 0 <= (old self).height() - result.height() <= 1
+
   if self is :empty { return :empty }
   (left, observation, right) = @parts()
   if removed == observation {
@@ -50,6 +90,17 @@ pub fn Tree.removing(take self, removed: Observation<K, V>) -> Tree<K, V> {
 
 // Returns the first observation of a tree that isn't empty, and a tree of the others.
 fn Tree.split_first(take self) -> (Observation<K, V>, Tree<K, V>) {
+  proved require self is :branch(_)
+  claim every seen: Observation<K, V> {
+    (old self).holds(seen) == (seen == result.0 or result.1.holds(seen))
+  }
+
+  claim every seen: Observation<K, V> {
+    if result.1.holds(seen) { result.0.comes_before(seen) }
+  }
+
+  claim 0 <= (old self).height() - result.1.height() <= 1
+
   (left, observation, right) = @parts()
   if left is :empty { return (observation, right) }
   (first, rest) = left.split_first()
@@ -118,6 +169,16 @@ fn balanced<K: Ordered + Copy + Owned, V: Ordered + Copy + Owned>(
   take middle: Observation<K, V>,
   take right: Tree<K, V>,
 ) -> Tree<K, V> {
+  spec taller = max((old left).height(), (old right).height())
+  spec gap = ((old left).height() - (old right).height()).abs()
+
+  proved require are_in_order(left, middle, right), gap <= 2
+  claim every seen: Observation<K, V> {
+    result.holds(seen) == ((old left).holds(seen) or seen == old middle or (old right).holds(seen))
+  }
+
+  claim result.height() == taller + 1 or (gap == 2 and result.height() == taller)
+
   if left.height() > right.height() + 1 {
     (outer, top, inner) = left.parts()
     if outer.height() >= inner.height() { return joined(outer, top, joined(inner, middle, right)) }
@@ -139,6 +200,15 @@ fn joined<K: Ordered + Copy + Owned, V: Ordered + Copy + Owned>(
   take observation: Observation<K, V>,
   take right: Tree<K, V>,
 ) -> Tree<K, V> {
+  proved require are_in_order(left, observation, right)
+  proved require (left.height() - right.height()).abs() <= 1
+  claim every seen: Observation<K, V> {
+    result.holds(seen)
+      == ((old left).holds(seen) or seen == old observation or (old right).holds(seen))
+  }
+
+  claim result.height() == max((old left).height(), (old right).height()) + 1
+
   height = max(left.height(), right.height()) + 1
   highest_floor = higher(higher(left.highest_floor(), floor_of(observation)), right.highest_floor())
   lowest_ceiling =
