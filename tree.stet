@@ -18,6 +18,10 @@ pub type Node<K: Ordered + Copy + Owned, V: Ordered + Copy + Owned> {
   claim are_in_order(@left, @observation, @right)
   claim @height == max(@left.height(), @right.height()) + 1
   claim (@left.height() - @right.height()).abs() <= 1
+  claim @highest_floor
+    == higher(higher(@left.highest_floor(), floor_of(@observation)), @right.highest_floor())
+  claim @lowest_ceiling
+    == lower(@left.lowest_ceiling(), lower(ceiling_of(@observation), @right.lowest_ceiling()))
 
 // Whether an observation is anywhere in the tree. Unlike `has`, it doesn't rely on their order.
 pub spec fn Tree.holds(self, seen: Observation<K, V>) -> Bool {
@@ -109,14 +113,36 @@ fn Tree.split_first(take self) -> (Observation<K, V>, Tree<K, V>) {
 
 // Returns the highest value of any floor at `key` or a smaller key.
 pub fn Tree.lower_bound(self, key: K) -> V? {
+  claim every seen: Observation<K, V> {
+    if @holds(seen) and seen.is_floor() and seen.key <= key { is_at_least(result, seen.value) }
+  }
+
+  claim if result is some(bound) {
+    any seen: Observation<K, V> {
+      @holds(seen) and seen.is_floor() and seen.key <= key and seen.value == bound
+    }
+  }
+
   :branch(node) = self else return none
+  proof summaries_are_exact(node.left)
   if key < node.observation.key { return node.left.lower_bound(key) }
   higher(higher(node.left.highest_floor(), floor_of(node.observation)), node.right.lower_bound(key))
 }
 
 // Returns the lowest value of any ceiling at `key` or a larger key.
 pub fn Tree.upper_bound(self, key: K) -> V? {
+  claim every seen: Observation<K, V> {
+    if @holds(seen) and seen.is_ceiling() and seen.key >= key { is_below(result, seen.value, true) }
+  }
+
+  claim if result is some(bound) {
+    any seen: Observation<K, V> {
+      @holds(seen) and seen.is_ceiling() and seen.key >= key and seen.value == bound
+    }
+  }
+
   :branch(node) = self else return none
+  proof summaries_are_exact(node.right)
   if key > node.observation.key { return node.right.upper_bound(key) }
   lower(
     node.left.upper_bound(key),
@@ -126,7 +152,15 @@ pub fn Tree.upper_bound(self, key: K) -> V? {
 
 // Returns the first floor whose value is at least `limit`.
 pub fn Tree.first_floor(self, limit: V) -> Observation<K, V>? {
+  claim if result is some(found) { @holds(found) and found.is_floor() and found.value >= limit }
+  claim every seen: Observation<K, V> {
+    if @holds(seen) and seen.is_floor() and seen.value >= limit {
+      result is some(found) and found.key <= seen.key
+    }
+  }
+
   :branch(node) = self else return none
+  proof summaries_are_exact(node.left)
   if is_at_least(node.left.highest_floor(), limit) { return node.left.first_floor(limit) }
   if is_at_least(floor_of(node.observation), limit) { return node.observation }
   node.right.first_floor(limit)
@@ -134,7 +168,18 @@ pub fn Tree.first_floor(self, limit: V) -> Observation<K, V>? {
 
 // Returns the last ceiling whose value is below `limit`, or equal to it if that's allowed.
 pub fn Tree.last_ceiling(self, limit: V, or_equal: Bool) -> Observation<K, V>? {
+  claim if result is some(found) {
+    @holds(found) and is_below(ceiling_of(found), limit, or_equal)
+  }
+
+  claim every seen: Observation<K, V> {
+    if @holds(seen) and is_below(ceiling_of(seen), limit, or_equal) {
+      result is some(found) and found.key >= seen.key
+    }
+  }
+
   :branch(node) = self else return none
+  proof summaries_are_exact(node.right)
   if is_below(node.right.lowest_ceiling(), limit, or_equal) {
     return node.right.last_ceiling(limit, or_equal)
   }
@@ -242,4 +287,33 @@ fn is_at_least<V: Ordered>(floor: V?, limit: V) -> Bool { floor is some(value) a
 
 fn is_below<V: Ordered>(ceiling: V?, limit: V, or_equal: Bool) -> Bool {
   ceiling is some(value) and (value < limit or (or_equal and value == limit))
+}
+
+// A tree's highest floor and lowest ceiling are those of observations that it holds.
+proof fn summaries_are_exact<K: Ordered + Copy + Owned, V: Ordered + Copy + Owned>(
+  tree: Tree<K, V>,
+) {
+  claim every seen: Observation<K, V> {
+    if tree.holds(seen) and seen.is_floor() { is_at_least(tree.highest_floor(), seen.value) }
+  }
+
+  claim every seen: Observation<K, V> {
+    if tree.holds(seen) and seen.is_ceiling() { is_below(tree.lowest_ceiling(), seen.value, true) }
+  }
+
+  claim if tree.highest_floor() is some(value) {
+    any seen: Observation<K, V> { tree.holds(seen) and seen.is_floor() and seen.value == value }
+  }
+
+  claim if tree.lowest_ceiling() is some(value) {
+    any seen: Observation<K, V> {
+      tree.holds(seen) and seen.is_ceiling() and seen.value == value
+    }
+  }
+
+  if tree is :branch(node) {
+    summaries_are_exact(node.left)
+    summaries_are_exact(node.right)
+    prove tree.holds(node.observation)
+  }
 }
