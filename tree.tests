@@ -1,3 +1,6 @@
+// The whole tree is checked after each step, so longer lists would be slow.
+type Numbers = List<u8> where it.size <= 300
+
 // Measures the tree without trusting its nodes, and expects each of them to be balanced.
 fn checked_height(tree: Tree<Int, Int>) -> Int {
   :branch(node) = tree else return 0
@@ -11,7 +14,7 @@ fn reading(id: Int, key: Int) -> Observation<Int, Int> {
   Observation { id, key, relation: :exactly, value: key }
 }
 
-test "a tree stays in order and balanced as it grows" (keys: List<u8>) {
+test "a tree stays in order and balanced as it grows" (keys: Numbers) {
   var tree = Tree<Int, Int>.empty
   for id, key in keys {
     tree = tree.adding(reading(id, key))
@@ -31,7 +34,7 @@ test "rising, falling and equal keys all make a shallow tree" {
   expect checked_height(tree) == 10
 }
 
-test "a tree stays balanced as it shrinks" (keys: List<u8>, picks: List<u8>) {
+test "a tree stays balanced as it shrinks" (keys: Numbers, picks: Numbers) {
   var tree = Tree<Int, Int>.empty, left = List.filled_by(keys.size, id => reading(id, keys[id]))
   for added in left { tree = tree.adding(added) }
   for pick in picks.first_items(keys.size) {
