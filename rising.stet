@@ -41,8 +41,18 @@ pub type RisingMap<K: Ordered + Copy + Owned, V: Ordered + Copy + Owned> {
   claim every seen: Observation<K, V> {
     if @tree.holds(seen) { seen.id <= @last_id }
   }
+  // No two current observations contradict each other.
+  claim every a: Observation<K, V> {
+    every b: Observation<K, V> {
+      if @tree.holds(a) and @tree.holds(b) { not force_a_fall(a, b) }
+    }
+  }
 
-pub fn RisingMap.new() -> RisingMap<K, V> { RisingMap { tree: :empty, last_id: 0, size: 0 } }
+pub fn RisingMap.new() -> RisingMap<K, V> {
+  claim every seen: Observation<K, V> { not result.has(seen) }
+
+  RisingMap { tree: :empty, last_id: 0, size: 0 }
+}
 
 // Records that the value at `key` is exactly, at least or at most `value`. If that contradicts
 // the current observations, it fails and changes nothing.
@@ -53,6 +63,23 @@ pub fn RisingMap.record(
   take value: V,
 ) -> Observation<K, V> fails Contradiction<K, V> {
   require key == key and value == value, "a key or a value can't be NaN"
+
+  spec offered = Observation { id: 0, key: old key, relation, value: old value }
+
+  // It's refused only by a current observation that really opposes it, and then nothing changes.
+  claim if fails Contradiction { opposing } { @has(opposing) and are_opposed(offered, opposing) }
+  claim if fails { identical(self, old self) }
+
+  // Otherwise it's added under a new id, and the others stay.
+  claim if succeeds {
+    result == Observation { ..offered, id: @last_id }
+      and @last_id == old @last_id + 1
+      and not (old self).has(result)
+  }
+
+  claim if succeeds {
+    every seen: Observation<K, V> { @has(seen) == ((old self).has(seen) or seen == result) }
+  }
 
   added = Observation { id: @last_id + 1, key, relation, value }
   if @opponent_of(added) is some(opposing) { fail Contradiction { opposing } }
@@ -65,6 +92,10 @@ pub fn RisingMap.record(
 // Takes back an observation, so that the map answers as if it had never been recorded. Returns
 // false, and changes nothing, if it isn't a current one.
 pub fn RisingMap.withdraw(edit self, withdrawn: Observation<K, V>) -> Bool {
+  claim result == (old self).has(withdrawn)
+  claim every seen: Observation<K, V> { @has(seen) == ((old self).has(seen) and seen != withdrawn) }
+  claim @last_id == old @last_id
+
   if not @has(withdrawn) { return false }
   @tree = replace(edit @tree, :empty).removing(withdrawn)
   @size -= 1
@@ -78,12 +109,43 @@ pub fn RisingMap.has(self, sought: Observation<K, V>) -> Bool { @tree.has(sought
 pub fn RisingMap.bounds(self, key: K) -> Bounds<V> {
   require key == key, "a key can't be NaN"
 
+  // Every current observation counts, even one that used to be redundant.
+  claim every seen: Observation<K, V> {
+    if @has(seen) and holds_up(seen, key) { result.lower is some(lower) and lower >= seen.value }
+  }
+
+  claim every seen: Observation<K, V> {
+    if @has(seen) and holds_down(seen, key) { result.upper is some(upper) and upper <= seen.value }
+  }
+
+  // Each bound comes from a current observation.
+  claim if result.lower is some(lower) {
+    any seen: Observation<K, V> { @has(seen) and holds_up(seen, key) and seen.value == lower }
+  }
+
+  claim if result.upper is some(upper) {
+    any seen: Observation<K, V> { @has(seen) and holds_down(seen, key) and seen.value == upper }
+  }
+
   Bounds { lower: @tree.lower_bound(key), upper: @tree.upper_bound(key) }
 }
 
 // Returns the narrowest bracket around the first key whose value is at least `target`.
 pub fn RisingMap.bracket(self, target: V) -> Bracket<K> {
   require target == target, "a target can't be NaN"
+
+  // It leaves out just the keys that an observation shows to fall short of the target, or to reach
+  // it.
+  claim every key: K {
+    (result.after is some(short) and key <= short) == any seen: Observation<K, V> {
+      @has(seen) and holds_down(seen, key) and seen.value < target
+    }
+  }
+
+  claim every key: K {
+    (result.no_later_than is some(reached) and key >= reached)
+      == any seen: Observation<K, V> { @has(seen) and holds_up(seen, key) and seen.value >= target }
+  }
 
   Bracket {
     after: @tree.last_ceiling(target, or_equal: false)?.key,
@@ -123,4 +185,31 @@ fn RisingMap.opponent_of(self, added: Observation<K, V>) -> Observation<K, V>? {
   }
 
   none
+}
+
+// The claims above are written in these terms, which are never compiled.
+
+// Whether an observation shows that the value at `key` is at least its own.
+pub spec fn holds_up<K: Ordered, V>(seen: Observation<K, V>, key: K) -> Bool {
+  seen.relation != :at_most and seen.key <= key
+}
+
+// Whether an observation shows that the value at `key` is at most its own.
+pub spec fn holds_down<K: Ordered, V>(seen: Observation<K, V>, key: K) -> Bool {
+  seen.relation != :at_least and seen.key >= key
+}
+
+// Whether both could only be true if the value fell on the way from the first to the second.
+pub spec fn force_a_fall<K: Ordered, V: Ordered>(
+  first: Observation<K, V>,
+  second: Observation<K, V>,
+) -> Bool {
+  holds_up(first, second.key) and holds_down(second, first.key) and first.value > second.value
+}
+
+pub spec fn are_opposed<K: Ordered, V: Ordered>(
+  a: Observation<K, V>,
+  b: Observation<K, V>,
+) -> Bool {
+  force_a_fall(a, b) or force_a_fall(b, a)
 }
