@@ -41,6 +41,7 @@ pub type RisingMap<K: Ordered + Copy + Owned, V: Ordered + Copy + Owned> {
   claim every seen: Observation<K, V> {
     if @tree.holds(seen) { seen.id <= @last_id }
   }
+  claim @size == @tree.count()
   // No two current observations contradict each other.
   claim every a: Observation<K, V> {
     every b: Observation<K, V> {
@@ -159,16 +160,51 @@ pub fn RisingMap.bracket(self, target: V) -> Bracket<K> {
 pub fn RisingMap.propose(self, target: V, candidates: [K]) -> K? {
   require candidates.all(key => key == key), "a key can't be NaN"
 
-  bracket = @bracket(target)
-  var in_doubt = candidates.filter(key => bracket.is_in_doubt(key))
+  spec open = keys_in_doubt(@bracket(target), candidates)
+
+  claim (result is none) == every key in candidates { not @bracket(target).is_in_doubt(key) }
+  claim if result is some(chosen) {
+    candidates.has(chosen) and @bracket(target).is_in_doubt(chosen)
+  }
+
+  // However the measurement turns out, only the keys on one side of it stay in doubt.
+  claim if result is some(chosen) {
+    open.count(key => key < chosen) <= open.size / 2
+      and open.count(key => key > chosen) <= open.size / 2
+  }
+
+  in_doubt = keys_in_doubt(@bracket(target), candidates)
   if in_doubt.is_empty() { return none }
-  in_doubt.sort()
-  in_doubt.dedup()
-  in_doubt[(in_doubt.size - 1) / 2]
+  middle = (in_doubt.size - 1) / 2
+  proof position_limits_counts(in_doubt, middle)
+  in_doubt[middle]
+}
+
+// Returns the candidates that are in doubt, in order and without repeats.
+fn keys_in_doubt<K: Ordered + Copy + Owned>(bracket: Bracket<K>, candidates: [K]) -> List<K> {
+  claim every key: K {
+    result.has(key) == (candidates.has(key) and bracket.is_in_doubt(key))
+  }
+
+  claim every j in 0..result.size {
+    every i in 0..j { result[i] < result[j] }
+  }
+
+  var keys = candidates.filter(key => bracket.is_in_doubt(key))
+  keys.sort()
+  keys.dedup()
+  keys
 }
 
 // Returns the current observations in order of key, and those at one key from oldest to newest.
 pub fn RisingMap.observations(self) -> List<Observation<K, V>> {
+  claim every seen: Observation<K, V> { result.has(seen) == @has(seen) }
+  claim every j in 0..result.size {
+    every i in 0..j { result[i].comes_before(result[j]) }
+  }
+
+  claim result.size == @size
+
   var list = List<Observation<K, V>>()
   @tree.append_to(edit list)
   list
@@ -212,4 +248,17 @@ pub spec fn are_opposed<K: Ordered, V: Ordered>(
   b: Observation<K, V>,
 ) -> Bool {
   force_a_fall(a, b) or force_a_fall(b, a)
+}
+
+proof fn position_limits_counts<K: Ordered + Copy + Owned>(keys: [K], at: Int) {
+  require 0 <= at < keys.size
+  require every j in 0..keys.size {
+    every i in 0..j { keys[i] < keys[j] }
+  }
+
+  claim keys.count(key => key < keys[at]) <= at
+  claim keys.count(key => key > keys[at]) <= keys.size - at - 1
+
+  prove keys[at..].count(key => key < keys[at]) == 0
+  prove keys[..at + 1].count(key => key > keys[at]) == 0
 }

@@ -29,6 +29,23 @@ pub spec fn Tree.holds(self, seen: Observation<K, V>) -> Bool {
     and (node.left.holds(seen) or node.observation == seen or node.right.holds(seen))
 }
 
+pub spec fn Tree.count(self) -> Int {
+  claim result >= 0
+
+  if self is :branch(node) { node.left.count() + 1 + node.right.count() } else { 0 }
+}
+
+spec fn Tree.in_order(self) -> [Observation<K, V>] {
+  claim result.size == @count()
+  claim every seen: Observation<K, V> { result.has(seen) == @holds(seen) }
+  claim every j in 0..result.size {
+    every i in 0..j { result[i].comes_before(result[j]) }
+  }
+
+  :branch(node) = self else return []
+  node.left.in_order() + [node.observation] + node.right.in_order()
+}
+
 spec fn are_in_order<K: Ordered + Copy + Owned, V: Ordered + Copy + Owned>(
   left: Tree<K, V>,
   middle: Observation<K, V>,
@@ -52,6 +69,7 @@ pub fn Tree.adding(take self, take added: Observation<K, V>) -> Tree<K, V> {
     result.holds(seen) == ((old self).holds(seen) or seen == old added)
   }
 
+  claim result.count() == (old self).count() + 1
   claim 0 <= result.height() - (old self).height() <= 1
 
   if self is :empty { return joined(:empty, added, :empty) }
@@ -77,6 +95,7 @@ pub fn Tree.removing(take self, removed: Observation<K, V>) -> Tree<K, V> {
     result.holds(seen) == ((old self).holds(seen) and seen != removed)
   }
 
+  claim result.count() == (old self).count() - Int((old self).holds(removed))
   claim 0 <= (old self).height() - result.height() <= 1
 
   if self is :empty { return :empty }
@@ -103,6 +122,7 @@ fn Tree.split_first(take self) -> (Observation<K, V>, Tree<K, V>) {
     if result.1.holds(seen) { result.0.comes_before(seen) }
   }
 
+  claim result.1.count() == (old self).count() - 1
   claim 0 <= (old self).height() - result.1.height() <= 1
 
   (left, observation, right) = @parts()
@@ -190,6 +210,8 @@ pub fn Tree.last_ceiling(self, limit: V, or_equal: Bool) -> Observation<K, V>? {
 
 // Pushes a copy of each observation, in order.
 pub fn Tree.append_to(self, edit list: List<Observation<K, V>>) {
+  claim list == old list + @in_order()
+
   :branch(node) = self else return
   node.left.append_to(edit list)
   list.push(node.observation)
@@ -222,6 +244,7 @@ fn balanced<K: Ordered + Copy + Owned, V: Ordered + Copy + Owned>(
     result.holds(seen) == ((old left).holds(seen) or seen == old middle or (old right).holds(seen))
   }
 
+  claim result.count() == (old left).count() + 1 + (old right).count()
   claim result.height() == taller + 1 or (gap == 2 and result.height() == taller)
 
   if left.height() > right.height() + 1 {
@@ -252,6 +275,7 @@ fn joined<K: Ordered + Copy + Owned, V: Ordered + Copy + Owned>(
       == ((old left).holds(seen) or seen == old observation or (old right).holds(seen))
   }
 
+  claim result.count() == (old left).count() + 1 + (old right).count()
   claim result.height() == max((old left).height(), (old right).height()) + 1
 
   height = max(left.height(), right.height()) + 1
