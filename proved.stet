@@ -1,0 +1,95 @@
+// Laws that span several calls, or that compare the map's answers with the truth behind them. This
+// file is only here for its proofs, and the package's users can't import it.
+
+import ./rising { Observation, Relation, RisingMap }
+
+type Known = RisingMap<Int, Int>
+type Seen = Observation<Int, Int>
+
+// The real values, at whichever keys exist.
+type Truth = Map<Int, Int>
+
+spec fn is_true(seen: Seen, truth: Truth) -> Bool {
+  truth.get(seen.key) is some(real) and match seen.relation {
+    :exactly => real == seen.value
+    :at_least => real >= seen.value
+    :at_most => real <= seen.value
+  }
+}
+
+// The real values never fall, and every current observation of them is true.
+spec fn describes(known: Known, truth: Truth) -> Bool {
+  (every a, at_a in truth {
+    every b, at_b in truth {
+      if a <= b { at_a <= at_b }
+    }
+  })
+    and every seen: Seen {
+      if known.has(seen) { is_true(seen, truth) }
+    }
+}
+
+spec fn allows(known: Known, key: Int, value: Int) -> Bool {
+  bounds = known.bounds(key)
+  (bounds.lower else value) <= value <= (bounds.upper else value)
+}
+
+pub proof fn real_values_are_within_bounds(known: Known, truth: Truth, key: Int) {
+  require describes(known, truth), truth.has(key)
+  claim allows(known, key, truth[key])
+}
+
+// Keys up to the start of a bracket really fall short, and those from its end on really don't.
+pub proof fn brackets_are_never_wrong(known: Known, truth: Truth, target: Int, key: Int) {
+  require describes(known, truth), truth.has(key)
+  claim if known.bracket(target).after is some(short) and key <= short { truth[key] < target }
+  claim if known.bracket(target).no_later_than is some(reached) and key >= reached {
+    truth[key] >= target
+  }
+}
+
+pub fn the_truth_is_never_refused(edit known: Known, truth: Truth, seen: Seen) -> Bool {
+  claim if describes(old known, truth) and is_true(seen, truth) { result }
+
+  _ = known.record(seen.key, seen.relation, seen.value) catch _ { return false }
+  true
+}
+
+// So no bounds could be tighter: each value within them fits with all the current observations.
+pub fn just_the_values_within_bounds_are_accepted(edit known: Known, key: Int, value: Int) -> Bool {
+  claim result == allows(old known, key, value)
+
+  _ = known.record(key, :exactly, value) catch _ { return false }
+  true
+}
+
+pub proof fn bounds_never_cross_or_fall(known: Known, smaller: Int, larger: Int) {
+  require smaller <= larger
+  claim if known.bounds(smaller).lower is some(low) and known.bounds(larger).upper is some(high) {
+    low <= high
+  }
+
+  claim if known.bounds(smaller).lower is some(low) {
+    known.bounds(larger).lower is some(later) and low <= later
+  }
+
+  claim if known.bounds(larger).upper is some(high) {
+    known.bounds(smaller).upper is some(earlier) and earlier <= high
+  }
+}
+
+// So no bracket could be narrower: the bounds of a key in doubt allow values on both sides.
+pub proof fn doubt_follows_from_bounds(known: Known, target: Int, key: Int) {
+  spec bounds = known.bounds(key)
+  claim known.bracket(target).is_in_doubt(key)
+    == ((bounds.lower else target - 1) < target <= (bounds.upper else target))
+}
+
+// However strong an observation was, the answers are as they were before once it's withdrawn.
+pub fn withdrawing_undoes_recording(edit known: Known, key: Int, relation: Relation, value: Int) {
+  claim every probe: Int { known.bounds(probe) == (old known).bounds(probe) }
+  claim every target: Int { known.bracket(target) == (old known).bracket(target) }
+
+  added = known.record(key, relation, value) catch _ { return }
+  _ = known.withdraw(added)
+}
