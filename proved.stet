@@ -93,3 +93,12 @@ pub fn withdrawing_undoes_recording(edit known: Known, key: Int, relation: Relat
   added = known.record(key, relation, value) catch _ { return }
   _ = known.withdraw(added)
 }
+
+// Generic code is proved for the types that it's given, so this makes each call with Text.
+pub fn use_with_text(edit map: RisingMap<Text, Text>, key: Text, relation: Relation, value: Text) {
+  added = map.record(key, relation, value) catch _ { return }
+  _ = map.bounds(key)
+  _ = map.propose(value, [key])
+  _ = map.observations()
+  _ = map.withdraw(added)
+}
