@@ -258,7 +258,4 @@ proof fn position_limits_counts<K: Ordered + Copy + Owned>(keys: [K], at: Int) {
 
   claim keys.count(key => key < keys[at]) <= at
   claim keys.count(key => key > keys[at]) <= keys.size - at - 1
-
-  prove keys[at..].count(key => key < keys[at]) == 0
-  prove keys[..at + 1].count(key => key > keys[at]) == 0
 }

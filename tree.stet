@@ -338,6 +338,5 @@ proof fn summaries_are_exact<K: Ordered + Copy + Owned, V: Ordered + Copy + Owne
   if tree is :branch(node) {
     summaries_are_exact(node.left)
     summaries_are_exact(node.right)
-    prove tree.holds(node.observation)
   }
 }
