@@ -94,11 +94,15 @@ pub fn withdrawing_undoes_recording(edit known: Known, key: Int, relation: Relat
   _ = known.withdraw(added)
 }
 
-// Generic code is proved for the types that it's given, so this makes each call with Text.
-pub fn use_with_text(edit map: RisingMap<Text, Text>, key: Text, relation: Relation, value: Text) {
-  added = map.record(key, relation, value) catch _ { return }
-  _ = map.bounds(key)
-  _ = map.propose(value, [key])
+// Generic code is proved for the types that it's given, so these make every call with each.
+pub fn use_with_int(edit map: RisingMap<Int, Int>, item: Int) { use_every_call(edit map, item) }
+pub fn use_with_text(edit map: RisingMap<Text, Text>, item: Text) { use_every_call(edit map, item) }
+
+fn use_every_call<T: Ordered + Copy + Owned>(edit map: RisingMap<T, T>, item: T) {
+  added = map.record(item, :exactly, item) catch _ { return }
+  _ = map.bounds(item)
+  _ = map.propose(item, [item])
   _ = map.observations()
   _ = map.withdraw(added)
+  map = RisingMap.new()
 }
