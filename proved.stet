@@ -1,7 +1,7 @@
 // Laws that span several calls, or that compare the map's answers with the truth behind them. This
 // file is only here for its proofs, and the package's users can't import it.
 
-import ./rising { Observation, Relation, RisingMap }
+import ./rising { Bracket, Observation, Relation, RisingMap }
 
 type Known = RisingMap<Int, Int>
 type Seen = Observation<Int, Int>
@@ -94,15 +94,44 @@ pub fn withdrawing_undoes_recording(edit known: Known, key: Int, relation: Relat
   _ = known.withdraw(added)
 }
 
-// Generic code is proved for the types that it's given, so these make every call with each.
-pub fn use_with_int(edit map: RisingMap<Int, Int>, item: Int) { use_every_call(edit map, item) }
-pub fn use_with_text(edit map: RisingMap<Text, Text>, item: Text) { use_every_call(edit map, item) }
+// Every call returns, whatever the map holds and whatever it's given. The claims are here, and not
+// on each call, so that they also rule out a `require` that turns a valid argument away.
+fn every_call_returns<K: Ordered + Copy + Owned, V: Ordered + Copy + Owned>(
+  edit map: RisingMap<K, V>,
+  call: Call<K, V>,
+) {
+  claim never panics except [rising.out_of_ids, "deep recursion"]
+  claim terminates
 
-fn use_every_call<T: Ordered + Copy + Owned>(edit map: RisingMap<T, T>, item: T) {
-  added = map.record(item, :exactly, item) catch _ { return }
-  _ = map.bounds(item)
-  _ = map.propose(item, [item])
-  _ = map.observations()
-  _ = map.withdraw(added)
-  map = RisingMap.new()
+  match call {
+    :new => map = RisingMap.new()
+    :record(key, relation, value) => _ = map.record(key, relation, value) catch _ {}
+    :withdraw(seen) => _ = map.withdraw(seen)
+    :has(seen) => _ = map.has(seen)
+    :bounds(key) => _ = map.bounds(key)
+    :bracket(target) => _ = map.bracket(target)
+    :is_in_doubt(bracket, key) => _ = bracket.is_in_doubt(key)
+    :propose(target, candidates) => _ = map.propose(target, candidates)
+    :observations => _ = map.observations()
+  }
+}
+
+pub type Call<K: Owned, V: Owned> =
+  | new
+  | record(K, Relation, V)
+  | withdraw(Observation<K, V>)
+  | has(Observation<K, V>)
+  | bounds(K)
+  | bracket(V)
+  | is_in_doubt(Bracket<K>, K)
+  | propose(V, List<K>)
+  | observations
+
+// Generic code is proved for the types that it's given, so these make every call with each.
+pub fn use_with_int(edit map: RisingMap<Int, Int>, call: Call<Int, Int>) {
+  every_call_returns(edit map, call)
+}
+
+pub fn use_with_text(edit map: RisingMap<Text, Text>, call: Call<Text, Text>) {
+  every_call_returns(edit map, call)
 }

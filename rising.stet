@@ -33,15 +33,19 @@ Contradiction<K: Shown, V: Shown> is Shown {
   fn text(self) -> Text { "it contradicts observation {@opposing.id}: {@opposing}" }
 }
 
+// The largest Size. At ten million observations a second, the ids last for over 200 years.
+const max_id = 1 << 56
+
 pub type RisingMap<K: Ordered + Copy + Owned, V: Ordered + Copy + Owned> {
   tree: Tree<K, V>,
-  last_id: Int,
+  last_id: Size,
   pub readonly size: Size,  // The number of current observations.
 }
   claim every seen: Observation<K, V> {
     if @tree.holds(seen) { seen.id <= @last_id }
   }
   claim @size == @tree.count()
+  claim @size <= @last_id
   // No two current observations contradict each other.
   claim every a: Observation<K, V> {
     every b: Observation<K, V> {
@@ -82,12 +86,20 @@ pub fn RisingMap.record(
     every seen: Observation<K, V> { @has(seen) == ((old self).has(seen) or seen == result) }
   }
 
+  if @last_id == max_id { out_of_ids(@last_id) }
   added = Observation { id: @last_id + 1, key, relation, value }
   if @opponent_of(added) is some(opposing) { fail Contradiction { opposing } }
   @tree = replace(edit @tree, :empty).adding(added)
   @last_id = added.id
   @size += 1
   added
+}
+
+// This is the one panic that proved.stet allows a valid call, so its caller has to justify it.
+internal fn out_of_ids(last_id: Size) -> never {
+  proved require last_id == 1 << 56
+
+  panic("a map can't accept more than 2^56 observations")
 }
 
 // Takes back an observation, so that the map answers as if it had never been recorded. Returns

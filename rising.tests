@@ -205,6 +205,18 @@ test "NaN has no place in the order, so it's a caller's mistake" {
   expect panics(() => { _ = RisingMap<F64, F64>.new().propose(1.0, [nan]) })
 }
 
+test "a map that has used its last id can do everything but record" {
+  sim.allow_panics(1)
+  var prices = RisingMap { ..parcel_prices(), last_id: max_id - 1 }
+  last = prices.record(1000, :exactly, 600)
+  expect last.id == max_id and prices.bounds(1000).lower == 600
+  expect prices.withdraw(last)
+  expect panics(() => {
+    var spent = copy prices
+    _ = spent.record(1000, :exactly, 600) catch _ {}
+  })
+}
+
 fn panics(call: fn()) -> Bool {
   tasks.isolated(call) catch _ { return true }
   false

@@ -5,6 +5,9 @@
 
 import ./observation { Observation }
 
+// The largest Size. A tree is no taller than its count, so its height fits in a Size too.
+const max_count = 1 << 56
+
 pub type Tree<K: Ordered + Copy + Owned, V: Ordered + Copy + Owned> = empty | branch(Node<K, V>)
 
 pub type Node<K: Ordered + Copy + Owned, V: Ordered + Copy + Owned> {
@@ -30,7 +33,10 @@ pub spec fn Tree.holds(self, seen: Observation<K, V>) -> Bool {
 }
 
 pub spec fn Tree.count(self) -> Int {
-  claim result >= 0
+  claim result >= @height()
+
+  // So even the largest tree is at most 113 levels deep, and it's safe to recurse down it.
+  claim result + 1 >= (1 << (@height() / 2))
 
   if self is :branch(node) { node.left.count() + 1 + node.right.count() } else { 0 }
 }
@@ -65,6 +71,7 @@ pub fn Tree.adding(take self, take added: Observation<K, V>) -> Tree<K, V> {
     if @holds(seen) { seen.id != added.id }
   }
 
+  proved require @count() < max_count
   claim every seen: Observation<K, V> {
     result.holds(seen) == ((old self).holds(seen) or seen == old added)
   }
@@ -91,6 +98,7 @@ pub fn Tree.has(self, sought: Observation<K, V>) -> Bool {
 
 // Returns the tree without an observation.
 pub fn Tree.removing(take self, removed: Observation<K, V>) -> Tree<K, V> {
+  proved require @count() <= max_count
   claim every seen: Observation<K, V> {
     result.holds(seen) == ((old self).holds(seen) and seen != removed)
   }
@@ -113,7 +121,7 @@ pub fn Tree.removing(take self, removed: Observation<K, V>) -> Tree<K, V> {
 
 // Returns the first observation of a tree that isn't empty, and a tree of the others.
 fn Tree.split_first(take self) -> (Observation<K, V>, Tree<K, V>) {
-  proved require self is :branch(_)
+  proved require self is :branch(_), @count() <= max_count
   claim every seen: Observation<K, V> {
     (old self).holds(seen) == (seen == result.0 or result.1.holds(seen))
   }
@@ -240,6 +248,7 @@ fn balanced<K: Ordered + Copy + Owned, V: Ordered + Copy + Owned>(
   spec gap = ((old left).height() - (old right).height()).abs()
 
   proved require are_in_order(left, middle, right), gap <= 2
+  proved require left.count() + right.count() < max_count
   claim every seen: Observation<K, V> {
     result.holds(seen) == ((old left).holds(seen) or seen == old middle or (old right).holds(seen))
   }
@@ -270,6 +279,7 @@ fn joined<K: Ordered + Copy + Owned, V: Ordered + Copy + Owned>(
 ) -> Tree<K, V> {
   proved require are_in_order(left, observation, right)
   proved require (left.height() - right.height()).abs() <= 1
+  proved require left.count() + right.count() < max_count
   claim every seen: Observation<K, V> {
     result.holds(seen)
       == ((old left).holds(seen) or seen == old observation or (old right).holds(seen))
