@@ -135,3 +135,17 @@ pub fn use_with_int(edit map: RisingMap<Int, Int>, call: Call<Int, Int>) {
 pub fn use_with_text(edit map: RisingMap<Text, Text>, call: Call<Text, Text>) {
   every_call_returns(edit map, call)
 }
+
+pub fn use_with_moments(edit map: RisingMap<Moment, Moment>, call: Call<Moment, Moment>) {
+  every_call_returns(edit map, call)
+}
+
+pub fn use_with_log_times(edit map: RisingMap<Int, Moment>, call: Call<Int, Moment>) {
+  every_call_returns(edit map, call)
+}
+
+pub type Pair = (Int, Text)
+
+pub fn use_with_tuples(edit map: RisingMap<Pair, Pair>, call: Call<Pair, Pair>) {
+  every_call_returns(edit map, call)
+}
