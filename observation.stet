@@ -17,6 +17,12 @@ pub fn Observation.is_floor(self) -> Bool { @relation is :exactly | :at_least }
 // A ceiling holds down the value at its key, and so at every smaller key.
 pub fn Observation.is_ceiling(self) -> Bool { @relation is :exactly | :at_most }
 
+// Whether its key and its value have a place in the order. NaN, alone or inside a tuple or a list,
+// doesn't even equal itself.
+pub spec fn Observation.is_ordered<K: Ordered, V: Ordered>(self) -> Bool {
+  @key == @key and @value == @value
+}
+
 // Orders observations by key, and those at one key from oldest to newest.
 pub fn Observation.comes_before<K: Ordered, V>(self, other: Observation<K, V>) -> Bool {
   @key < other.key or (@key == other.key and @id < other.id)

@@ -94,7 +94,7 @@ pub fn withdrawing_undoes_recording(edit known: Known, key: Int, relation: Relat
   _ = known.withdraw(added)
 }
 
-// Every call returns, whatever the map holds and whatever it's given. The claims are here, and not
+// Every call returns, whatever the map holds, unless it's given NaN. The claims are here, and not
 // on each call, so that they also rule out a `require` that turns a valid argument away.
 fn every_call_returns<K: Ordered + Copy + Owned, V: Ordered + Copy + Owned>(
   edit map: RisingMap<K, V>,
@@ -103,6 +103,7 @@ fn every_call_returns<K: Ordered + Copy + Owned, V: Ordered + Copy + Owned>(
   claim never panics except [rising.out_of_ids, "deep recursion"]
   claim terminates
 
+  if call != call { return }  // It holds a NaN, which is refused by a panic.
   match call {
     :new => map = RisingMap.new()
     :record(key, relation, value) => _ = map.record(key, relation, value) catch _ {}
@@ -147,5 +148,9 @@ pub fn use_with_log_times(edit map: RisingMap<Int, Moment>, call: Call<Int, Mome
 pub type Pair = (Int, Text)
 
 pub fn use_with_tuples(edit map: RisingMap<Pair, Pair>, call: Call<Pair, Pair>) {
+  every_call_returns(edit map, call)
+}
+
+pub fn use_with_floats(edit map: RisingMap<F64, F64>, call: Call<F64, F64>) {
   every_call_returns(edit map, call)
 }

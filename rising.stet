@@ -170,6 +170,7 @@ pub fn RisingMap.bracket(self, target: V) -> Bracket<K> {
 // that are in doubt, so any exact value there settles at least half of them. Returns none if no
 // candidate is in doubt. They may come in any order, and repeats count once.
 pub fn RisingMap.propose(self, target: V, candidates: [K]) -> K? {
+  require target == target, "a target can't be NaN"
   require candidates.all(key => key == key), "a key can't be NaN"
 
   spec open = keys_in_doubt(@bracket(target), candidates)
@@ -194,6 +195,7 @@ pub fn RisingMap.propose(self, target: V, candidates: [K]) -> K? {
 
 // Returns the candidates that are in doubt, in order and without repeats.
 fn keys_in_doubt<K: Ordered + Copy + Owned>(bracket: Bracket<K>, candidates: [K]) -> List<K> {
+  proved require every key in candidates { key == key }
   claim every key: K {
     result.has(key) == (candidates.has(key) and bracket.is_in_doubt(key))
   }
@@ -224,6 +226,8 @@ pub fn RisingMap.observations(self) -> List<Observation<K, V>> {
 
 // Returns an observation that sets a bound which `added` breaks, if it breaks one.
 fn RisingMap.opponent_of(self, added: Observation<K, V>) -> Observation<K, V>? {
+  proved require added.is_ordered()
+
   if added.is_ceiling() and @tree.lower_bound(added.key) is some(lower) and added.value < lower {
     return @tree.first_floor(lower)
   }

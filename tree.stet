@@ -28,6 +28,8 @@ pub type Node<K: Ordered + Copy + Owned, V: Ordered + Copy + Owned> {
 
 // Whether an observation is anywhere in the tree. Unlike `has`, it doesn't rely on their order.
 pub spec fn Tree.holds(self, seen: Observation<K, V>) -> Bool {
+  claim if result { seen.is_ordered() }
+
   self is :branch(node)
     and (node.left.holds(seen) or node.observation == seen or node.right.holds(seen))
 }
@@ -43,12 +45,15 @@ pub spec fn Tree.count(self) -> Int {
 
 spec fn Tree.in_order(self) -> [Observation<K, V>] {
   claim result.size == @count()
+  claim every seen in result { seen.is_ordered() }
   claim every seen: Observation<K, V> { result.has(seen) == @holds(seen) }
   claim every j in 0..result.size {
     every i in 0..j { result[i].comes_before(result[j]) }
   }
 
   :branch(node) = self else return []
+  prove every seen in node.left.in_order() { node.left.holds(seen) }
+  prove every seen in node.right.in_order() { node.right.holds(seen) }
   node.left.in_order() + [node.observation] + node.right.in_order()
 }
 
@@ -57,9 +62,10 @@ spec fn are_in_order<K: Ordered + Copy + Owned, V: Ordered + Copy + Owned>(
   middle: Observation<K, V>,
   right: Tree<K, V>,
 ) -> Bool {
-  (every seen: Observation<K, V> {
-    if left.holds(seen) { seen.comes_before(middle) }
-  })
+  middle.is_ordered()
+    and (every seen: Observation<K, V> {
+      if left.holds(seen) { seen.comes_before(middle) }
+    })
     and every seen: Observation<K, V> {
       if right.holds(seen) { middle.comes_before(seen) }
     }
@@ -71,7 +77,7 @@ pub fn Tree.adding(take self, take added: Observation<K, V>) -> Tree<K, V> {
     if @holds(seen) { seen.id != added.id }
   }
 
-  proved require @count() < max_count
+  proved require added.is_ordered(), @count() < max_count
   claim every seen: Observation<K, V> {
     result.holds(seen) == ((old self).holds(seen) or seen == old added)
   }
@@ -90,6 +96,11 @@ pub fn Tree.adding(take self, take added: Observation<K, V>) -> Tree<K, V> {
 
 pub fn Tree.has(self, sought: Observation<K, V>) -> Bool {
   claim result == @holds(sought)
+
+  // Equal floats needn't be identical, as 0.0 and -0.0 aren't.
+  claim every seen: Observation<K, V> {
+    if seen == sought { result == @holds(seen) }
+  }
 
   :branch(node) = self else return false
   if sought == node.observation { return true }
@@ -130,6 +141,7 @@ fn Tree.split_first(take self) -> (Observation<K, V>, Tree<K, V>) {
     if result.1.holds(seen) { result.0.comes_before(seen) }
   }
 
+  claim (old self).holds(result.0)
   claim result.1.count() == (old self).count() - 1
   claim 0 <= (old self).height() - result.1.height() <= 1
 
@@ -141,6 +153,7 @@ fn Tree.split_first(take self) -> (Observation<K, V>, Tree<K, V>) {
 
 // Returns the highest value of any floor at `key` or a smaller key.
 pub fn Tree.lower_bound(self, key: K) -> V? {
+  proved require key == key
   claim every seen: Observation<K, V> {
     if @holds(seen) and seen.is_floor() and seen.key <= key { is_at_least(result, seen.value) }
   }
@@ -159,6 +172,7 @@ pub fn Tree.lower_bound(self, key: K) -> V? {
 
 // Returns the lowest value of any ceiling at `key` or a larger key.
 pub fn Tree.upper_bound(self, key: K) -> V? {
+  proved require key == key
   claim every seen: Observation<K, V> {
     if @holds(seen) and seen.is_ceiling() and seen.key >= key { is_below(result, seen.value, true) }
   }
@@ -218,7 +232,7 @@ pub fn Tree.last_ceiling(self, limit: V, or_equal: Bool) -> Observation<K, V>? {
 
 // Pushes a copy of each observation, in order.
 pub fn Tree.append_to(self, edit list: List<Observation<K, V>>) {
-  claim list == old list + @in_order()
+  claim identical(list, old list + @in_order())
 
   :branch(node) = self else return
   node.left.append_to(edit list)
