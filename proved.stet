@@ -103,7 +103,17 @@ fn every_call_returns<K: Ordered + Copy + Owned, V: Ordered + Copy + Owned>(
   claim never panics except [rising.out_of_ids, "deep recursion"]
   claim terminates
 
-  if call != call { return }  // It holds a NaN, which is refused by a panic.
+  if call == call { make_call(edit map, call) }
+}
+
+fn make_call<K: Ordered + Copy + Owned, V: Ordered + Copy + Owned>(
+  edit map: RisingMap<K, V>,
+  call: Call<K, V>,
+) {
+  // A call that returns had no NaN anywhere in a key, a value, a target or a candidate.
+  claim if call is :record(_, _, _) | :bounds(_) | :bracket(_) | :propose(_, _) { call == call }
+  claim if call is :is_in_doubt(_, key) { key == key }
+
   match call {
     :new => map = RisingMap.new()
     :record(key, relation, value) => _ = map.record(key, relation, value) catch _ {}
@@ -145,9 +155,9 @@ pub fn use_with_log_times(edit map: RisingMap<Int, Moment>, call: Call<Int, Mome
   every_call_returns(edit map, call)
 }
 
-pub type Pair = (Int, Text)
+pub type Triple = (Int, F64, Text)
 
-pub fn use_with_tuples(edit map: RisingMap<Pair, Pair>, call: Call<Pair, Pair>) {
+pub fn use_with_tuples(edit map: RisingMap<Triple, Triple>, call: Call<Triple, Triple>) {
   every_call_returns(edit map, call)
 }
 

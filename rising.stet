@@ -20,6 +20,8 @@ pub data Bracket<K> { after: K?, no_later_than: K? }
 // Whether it's still unknown if the value at `key` reaches the target. Only measuring such a key
 // can narrow the bracket.
 pub fn Bracket.is_in_doubt<K: Ordered>(self, key: K) -> Bool {
+  require key == key, "a key can't be NaN"
+
   if @after is some(short) and key <= short { return false }
   if @no_later_than is some(reached) and key >= reached { return false }
   true

@@ -205,6 +205,52 @@ test "NaN has no place in the order, so it's a caller's mistake" {
   expect panics(() => { _ = RisingMap<F64, F64>.new().propose(1.0, [nan]) })
 }
 
+test "one NaN among the candidates is refused, wherever it is" {
+  sim.allow_panics(1)
+  var map = RisingMap<F64, F64>.new()
+  _ = map.record(1.0, :exactly, 10.0)
+  _ = map.record(4.0, :exactly, 40.0)
+  var candidates: List<F64> = [0.0, 2.0, 5.0]
+  expect map.propose(20.0, candidates) == 2.0
+  candidates.insert(each(0..=3), 0.0 / 0.0)
+  expect panics(() => { _ = map.propose(20.0, candidates) })
+}
+
+test "NaN is refused by each call, even inside a tuple or a list" {
+  sim.allow_panics(28)
+  nan = 0.0 / 0.0
+  expect_refused(1.0, nan)
+  expect_refused((1.0, 1), (nan, 1))
+
+  // Ordering these would stop at their first parts, and never meet the NaN.
+  expect_refused((1, 1.0), (2, nan))
+  expect_refused<List<F64>>([1.0, 1.0], [2.0, nan])
+}
+
+fn expect_refused<T: Ordered + Copy + Owned>(good: T, bad: T) {
+  var map = RisingMap<T, T>.new()
+  seen = map.record(good, :exactly, good) catch _ { panic("the map was empty") }
+  for (key, value) in [(bad, good), (good, bad)] {
+    expect panics(() => {
+      var scratch = copy map
+      _ = scratch.record(key, :exactly, value) catch _ {}
+    })
+  }
+
+  expect panics(() => { _ = map.bounds(bad) })
+  expect panics(() => { _ = map.bracket(bad) })
+  expect panics(() => { _ = map.bracket(good).is_in_doubt(bad) })
+  expect panics(() => { _ = map.propose(bad, []) })
+  expect panics(() => { _ = map.propose(good, [good, bad]) })
+
+  // An observation that was built by hand around a NaN just isn't current.
+  for made_up in [Observation { ..seen, key: bad }, Observation { ..seen, value: bad }] {
+    expect not map.has(made_up) and not map.withdraw(made_up)
+  }
+
+  expect map.observations() == [seen]
+}
+
 test "a map that has used its last id can do everything but record" {
   sim.allow_panics(1)
   var prices = RisingMap { ..parcel_prices(), last_id: max_id - 1 }
