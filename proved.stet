@@ -48,11 +48,14 @@ pub proof fn brackets_are_never_wrong(known: Known, truth: Truth, target: Int, k
   }
 }
 
-pub fn the_truth_is_never_refused(edit known: Known, truth: Truth, seen: Seen) -> Bool {
-  claim if describes(old known, truth) and is_true(seen, truth) { result }
+// The map still describes the truth afterward, so this holds for any number of observations.
+pub fn the_truth_is_never_refused(edit known: Known, truth: Truth, seen: Seen) -> Int? {
+  claim if describes(old known, truth) and is_true(seen, truth) {
+    result is some(id) and known.has(Observation { ..seen, id }) and describes(known, truth)
+  }
 
-  _ = known.record(seen.key, seen.relation, seen.value) catch _ { return false }
-  true
+  added = known.record(seen.key, seen.relation, seen.value) catch _ { return none }
+  added.id
 }
 
 // So no bounds could be tighter: each value within them fits with all the current observations.
@@ -89,6 +92,11 @@ pub proof fn doubt_follows_from_bounds(known: Known, target: Int, key: Int) {
 pub fn withdrawing_undoes_recording(edit known: Known, key: Int, relation: Relation, value: Int) {
   claim every probe: Int { known.bounds(probe) == (old known).bounds(probe) }
   claim every target: Int { known.bracket(target) == (old known).bracket(target) }
+  claim every seen: Seen { known.has(seen) == (old known).has(seen) }
+
+  // Doing nothing would meet those claims too.
+  claim RisingMap.record called
+  claim after RisingMap.record(_, _, _, _) returned _ { RisingMap.withdraw returned true }
 
   added = known.record(key, relation, value) catch _ { return }
   _ = known.withdraw(added)
