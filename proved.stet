@@ -1,55 +1,83 @@
 // Laws that span several calls, or that compare the map's answers with the truth behind them. This
 // file is only here for its proofs, and the package's users can't import it.
+//
+// `x == x` says that x holds no NaN.
 
-import ./rising { Bracket, Observation, Relation, RisingMap }
-
-type Known = RisingMap<Int, Int>
-type Seen = Observation<Int, Int>
+import ./rising { Bounds, Bracket, Observation, Relation, RisingMap }
 
 // The real values, at whichever keys exist.
-type Truth = Map<Int, Int>
+pub type Truth<K: Owned, V: Owned> = List<Point<K, V>>
+pub data Point<K, V> { key: K, value: V }
 
-spec fn is_true(seen: Seen, truth: Truth) -> Bool {
-  truth.get(seen.key) is some(real) and match seen.relation {
+spec fn is_true_of<K: Ordered + Copy + Owned, V: Ordered + Copy + Owned>(
+  seen: Observation<K, V>,
+  real: V,
+) -> Bool {
+  match seen.relation {
     :exactly => real == seen.value
     :at_least => real >= seen.value
     :at_most => real <= seen.value
   }
 }
 
+spec fn is_true<K: Ordered + Copy + Owned, V: Ordered + Copy + Owned>(
+  seen: Observation<K, V>,
+  truth: Truth<K, V>,
+) -> Bool {
+  any real in truth { real.key == seen.key and is_true_of(seen, real.value) }
+}
+
 // The real values never fall, and every current observation of them is true.
-spec fn describes(known: Known, truth: Truth) -> Bool {
-  (every a, at_a in truth {
-    every b, at_b in truth {
-      if a <= b { at_a <= at_b }
+spec fn describes<K: Ordered + Copy + Owned, V: Ordered + Copy + Owned>(
+  known: RisingMap<K, V>,
+  truth: Truth<K, V>,
+) -> Bool {
+  (every a in truth {
+    a == a and every b in truth {
+      if a.key <= b.key { a.value <= b.value }
     }
   })
-    and every seen: Seen {
+    and every seen: Observation<K, V> {
       if known.has(seen) { is_true(seen, truth) }
     }
 }
 
-spec fn allows(known: Known, key: Int, value: Int) -> Bool {
-  bounds = known.bounds(key)
+spec fn allows<V: Ordered + Copy + Owned>(bounds: Bounds<V>, value: V) -> Bool {
   (bounds.lower else value) <= value <= (bounds.upper else value)
 }
 
-pub proof fn real_values_are_within_bounds(known: Known, truth: Truth, key: Int) {
-  require describes(known, truth), truth.has(key)
-  claim allows(known, key, truth[key])
+proof fn real_values_are_within_bounds<K: Ordered + Copy + Owned, V: Ordered + Copy + Owned>(
+  known: RisingMap<K, V>,
+  truth: Truth<K, V>,
+) {
+  require describes(known, truth)
+  claim every real in truth { allows(known.bounds(real.key), real.value) }
 }
 
 // Keys up to the start of a bracket really fall short, and those from its end on really don't.
-pub proof fn brackets_are_never_wrong(known: Known, truth: Truth, target: Int, key: Int) {
-  require describes(known, truth), truth.has(key)
-  claim if known.bracket(target).after is some(short) and key <= short { truth[key] < target }
-  claim if known.bracket(target).no_later_than is some(reached) and key >= reached {
-    truth[key] >= target
+proof fn brackets_are_never_wrong<K: Ordered + Copy + Owned, V: Ordered + Copy + Owned>(
+  known: RisingMap<K, V>,
+  truth: Truth<K, V>,
+  target: V,
+) {
+  require describes(known, truth), target == target
+
+  spec bracket = known.bracket(target)
+  claim every real in truth {
+    if bracket.after is some(short) and real.key <= short { real.value < target }
+  }
+
+  claim every real in truth {
+    if bracket.no_later_than is some(reached) and real.key >= reached { real.value >= target }
   }
 }
 
 // The map still describes the truth afterward, so this holds for any number of observations.
-pub fn the_truth_is_never_refused(edit known: Known, truth: Truth, seen: Seen) -> Int? {
+fn the_truth_is_never_refused<K: Ordered + Copy + Owned, V: Ordered + Copy + Owned>(
+  edit known: RisingMap<K, V>,
+  truth: Truth<K, V>,
+  seen: Observation<K, V>,
+) -> Int? {
   claim if describes(old known, truth) and is_true(seen, truth) {
     result is some(id) and known.has(Observation { ..seen, id }) and describes(known, truth)
   }
@@ -58,16 +86,24 @@ pub fn the_truth_is_never_refused(edit known: Known, truth: Truth, seen: Seen) -
   added.id
 }
 
-// So no bounds could be tighter: each value within them fits with all the current observations.
-pub fn just_the_values_within_bounds_are_accepted(edit known: Known, key: Int, value: Int) -> Bool {
-  claim result == allows(old known, key, value)
+fn just_the_values_within_bounds_are_accepted<K: Ordered + Copy + Owned, V: Ordered + Copy + Owned>(
+  edit known: RisingMap<K, V>,
+  key: K,
+  value: V,
+) -> Bool {
+  require key == key, value == value
+  claim result == allows((old known).bounds(key), value)
 
   _ = known.record(key, :exactly, value) catch _ { return false }
   true
 }
 
-pub proof fn bounds_never_cross_or_fall(known: Known, smaller: Int, larger: Int) {
-  require smaller <= larger
+proof fn bounds_never_cross_or_fall<K: Ordered + Copy + Owned, V: Ordered + Copy + Owned>(
+  known: RisingMap<K, V>,
+  smaller: K,
+  larger: K,
+) {
+  require smaller == smaller, larger == larger, smaller <= larger
   claim if known.bounds(smaller).lower is some(low) and known.bounds(larger).upper is some(high) {
     low <= high
   }
@@ -81,18 +117,36 @@ pub proof fn bounds_never_cross_or_fall(known: Known, smaller: Int, larger: Int)
   }
 }
 
-// So no bracket could be narrower: the bounds of a key in doubt allow values on both sides.
-pub proof fn doubt_follows_from_bounds(known: Known, target: Int, key: Int) {
+// The bounds of a key in doubt allow values on both sides of the target.
+proof fn doubt_follows_from_bounds<K: Ordered + Copy + Owned, V: Ordered + Copy + Owned>(
+  known: RisingMap<K, V>,
+  target: V,
+  key: K,
+) {
+  require target == target, key == key
+
   spec bounds = known.bounds(key)
-  claim known.bracket(target).is_in_doubt(key)
-    == ((bounds.lower else target - 1) < target <= (bounds.upper else target))
+  spec is_reached = bounds.lower is some(lower) and lower >= target
+  spec falls_short = bounds.upper is some(upper) and upper < target
+  claim known.bracket(target).is_in_doubt(key) == not (is_reached or falls_short)
 }
 
 // However strong an observation was, the answers are as they were before once it's withdrawn.
-pub fn withdrawing_undoes_recording(edit known: Known, key: Int, relation: Relation, value: Int) {
-  claim every probe: Int { known.bounds(probe) == (old known).bounds(probe) }
-  claim every target: Int { known.bracket(target) == (old known).bracket(target) }
-  claim every seen: Seen { known.has(seen) == (old known).has(seen) }
+fn withdrawing_undoes_recording<K: Ordered + Copy + Owned, V: Ordered + Copy + Owned>(
+  edit known: RisingMap<K, V>,
+  key: K,
+  relation: Relation,
+  value: V,
+) {
+  claim every probe: K {
+    if probe == probe { known.bounds(probe) == (old known).bounds(probe) }
+  }
+
+  claim every target: V {
+    if target == target { known.bracket(target) == (old known).bracket(target) }
+  }
+
+  claim every seen: Observation<K, V> { known.has(seen) == (old known).has(seen) }
 
   // Doing nothing would meet those claims too.
   claim RisingMap.record called
@@ -146,29 +200,46 @@ pub type Call<K: Owned, V: Owned> =
   | propose(V, List<K>)
   | observations
 
-// Generic code is proved for the types that it's given, so these make every call with each.
-pub fn use_with_int(edit map: RisingMap<Int, Int>, call: Call<Int, Int>) {
-  every_call_returns(edit map, call)
+// Generic code is proved for the types that it's given, so the rest of this file just names every
+// law with each type. A new law needs a line here, and a new call needs a case in Call.
+
+pub data Inputs<K: Ordered + Copy + Owned, V: Ordered + Copy + Owned> {
+  map: RisingMap<K, V>,
+  truth: Truth<K, V>,
+  seen: Observation<K, V>,
+  call: Call<K, V>,
 }
 
-pub fn use_with_text(edit map: RisingMap<Text, Text>, call: Call<Text, Text>) {
-  every_call_returns(edit map, call)
-}
-
-pub fn use_with_moments(edit map: RisingMap<Moment, Moment>, call: Call<Moment, Moment>) {
-  every_call_returns(edit map, call)
-}
-
-pub fn use_with_log_times(edit map: RisingMap<Int, Moment>, call: Call<Int, Moment>) {
-  every_call_returns(edit map, call)
-}
+pub fn use_with_int(inputs: Inputs<Int, Int>) { use_every_law(inputs) }
+pub fn use_with_text(inputs: Inputs<Text, Text>) { use_every_law(inputs) }
+pub fn use_with_floats(inputs: Inputs<F64, F64>) { use_every_law(inputs) }
+pub fn use_with_moments(inputs: Inputs<Moment, Moment>) { use_every_law(inputs) }
+pub fn use_with_log_times(inputs: Inputs<Int, Moment>) { use_every_law(inputs) }
 
 pub type Triple = (Int, F64, Text)
 
-pub fn use_with_tuples(edit map: RisingMap<Triple, Triple>, call: Call<Triple, Triple>) {
-  every_call_returns(edit map, call)
+pub fn use_with_tuples(inputs: Inputs<Triple, Triple>) { use_every_law(inputs) }
+
+fn use_every_law<K: Ordered + Copy + Owned, V: Ordered + Copy + Owned>(inputs: Inputs<K, V>) {
+  var map = copy inputs.map
+  seen = inputs.seen
+  proof use_every_lemma(map, inputs.truth, seen.key, seen.value)
+  every_call_returns(edit map, inputs.call)
+  _ = the_truth_is_never_refused(edit map, inputs.truth, seen)
+  _ = just_the_values_within_bounds_are_accepted(edit map, seen.key, seen.value)
+  withdrawing_undoes_recording(edit map, seen.key, seen.relation, seen.value)
 }
 
-pub fn use_with_floats(edit map: RisingMap<F64, F64>, call: Call<F64, F64>) {
-  every_call_returns(edit map, call)
+proof fn use_every_lemma<K: Ordered + Copy + Owned, V: Ordered + Copy + Owned>(
+  map: RisingMap<K, V>,
+  truth: Truth<K, V>,
+  key: K,
+  value: V,
+) {
+  if key == key and value == value and describes(map, truth) {
+    real_values_are_within_bounds(map, truth)
+    brackets_are_never_wrong(map, truth, value)
+    bounds_never_cross_or_fall(map, key, key)
+    doubt_follows_from_bounds(map, value, key)
+  }
 }
