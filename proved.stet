@@ -3,6 +3,8 @@
 //
 // `x == x` says that x holds no NaN.
 
+part curves
+
 import ./rising { Bounds, Bracket, Observation, Relation, RisingMap }
 
 // The real values, at whichever keys exist.
@@ -207,6 +209,7 @@ pub data Inputs<K: Ordered + Copy + Owned, V: Ordered + Copy + Owned> {
   map: RisingMap<K, V>,
   truth: Truth<K, V>,
   seen: Observation<K, V>,
+  less: V,
   call: Call<K, V>,
 }
 
@@ -221,9 +224,11 @@ pub type Triple = (Int, F64, Text)
 pub fn use_with_tuples(inputs: Inputs<Triple, Triple>) { use_every_law(inputs) }
 
 fn use_every_law<K: Ordered + Copy + Owned, V: Ordered + Copy + Owned>(inputs: Inputs<K, V>) {
+  // This gives the lemmas their types.
+  proof use_every_lemma(inputs)
+
   var map = copy inputs.map
   seen = inputs.seen
-  proof use_every_lemma(map, inputs.truth, seen.key, seen.value)
   every_call_returns(edit map, inputs.call)
   _ = the_truth_is_never_refused(edit map, inputs.truth, seen)
   _ = just_the_values_within_bounds_are_accepted(edit map, seen.key, seen.value)
@@ -231,15 +236,26 @@ fn use_every_law<K: Ordered + Copy + Owned, V: Ordered + Copy + Owned>(inputs: I
 }
 
 proof fn use_every_lemma<K: Ordered + Copy + Owned, V: Ordered + Copy + Owned>(
-  map: RisingMap<K, V>,
-  truth: Truth<K, V>,
-  key: K,
-  value: V,
+  inputs: Inputs<K, V>,
 ) {
-  if key == key and value == value and describes(map, truth) {
-    real_values_are_within_bounds(map, truth)
-    brackets_are_never_wrong(map, truth, value)
+  spec map = inputs.map
+  spec key = inputs.seen.key
+  spec value = inputs.seen.value
+  spec less = inputs.less
+
+  // No proof needs these steps, but a lemma that isn't called would be proved only for Int.
+  if key == key and value == value and less == less and less < value {
     bounds_never_cross_or_fall(map, key, key)
     doubt_follows_from_bounds(map, value, key)
+    if describes(map, inputs.truth) {
+      real_values_are_within_bounds(map, inputs.truth)
+      brackets_are_never_wrong(map, inputs.truth, value)
+    }
+
+    if allows(map.bounds(key), value) { no_bounds_are_tighter(map, key, value) }
+    if map.bracket(value).is_in_doubt(key) { no_bracket_is_narrower(map, value, less, key) }
+    if map.bracket(value).no_later_than is none {
+      an_open_bracket_may_never_close(map, value, less, key)
+    }
   }
 }
