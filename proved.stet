@@ -133,6 +133,28 @@ proof fn doubt_follows_from_bounds<K: Ordered + Copy + Owned, V: Ordered + Copy 
   claim known.bracket(target).is_in_doubt(key) == not (is_reached or falls_short)
 }
 
+// A measurement settles its key and all those on one side of it. `propose` claims that the other
+// side has at most half of the candidates in doubt.
+fn measuring_settles_one_side<K: Ordered + Copy + Owned, V: Ordered + Copy + Owned>(
+  edit known: RisingMap<K, V>,
+  target: V,
+  key: K,
+  value: V,
+) -> Bool {
+  require target == target, key == key, value == value
+  claim result == allows((old known).bounds(key), value)
+  claim every other: K {
+    if result and other == other {
+      known.bracket(target).is_in_doubt(other)
+        == ((old known).bracket(target).is_in_doubt(other)
+          and if value >= target { other < key } else { other > key })
+    }
+  }
+
+  _ = known.record(key, :exactly, value) catch _ { return false }
+  true
+}
+
 // However strong an observation was, the answers are as they were before once it's withdrawn.
 fn withdrawing_undoes_recording<K: Ordered + Copy + Owned, V: Ordered + Copy + Owned>(
   edit known: RisingMap<K, V>,
@@ -232,6 +254,7 @@ fn use_every_law<K: Ordered + Copy + Owned, V: Ordered + Copy + Owned>(inputs: I
   every_call_returns(edit map, inputs.call)
   _ = the_truth_is_never_refused(edit map, inputs.truth, seen)
   _ = just_the_values_within_bounds_are_accepted(edit map, seen.key, seen.value)
+  _ = measuring_settles_one_side(edit map, inputs.less, seen.key, seen.value)
   withdrawing_undoes_recording(edit map, seen.key, seen.relation, seen.value)
 }
 

@@ -77,6 +77,19 @@ pub fn RisingMap.record(
   claim if fails Contradiction { opposing } { @has(opposing) and are_opposed(offered, opposing) }
   claim if fails { identical(self, old self) }
 
+  // No other observation opposes it more strongly than the one that's named.
+  claim if fails Contradiction { opposing } {
+    every seen: Observation<K, V> {
+      if @has(seen) and force_a_fall(seen, offered) { seen.value <= opposing.value }
+    }
+  }
+
+  claim if fails Contradiction { opposing } {
+    every seen: Observation<K, V> {
+      if @has(seen) and force_a_fall(offered, seen) { seen.value >= opposing.value }
+    }
+  }
+
   // Otherwise it's added under a new id, and the others stay.
   claim if succeeds {
     result == Observation { ..offered, id: @last_id }
@@ -182,9 +195,10 @@ pub fn RisingMap.propose(self, target: V, candidates: [K]) -> K? {
     candidates.has(chosen) and @bracket(target).is_in_doubt(chosen)
   }
 
-  // However the measurement turns out, only the keys on one side of it stay in doubt.
+  // However the measurement turns out, only the keys on one side of it stay in doubt. Of two
+  // middle keys, it's the smaller.
   claim if result is some(chosen) {
-    open.count(key => key < chosen) <= open.size / 2
+    open.count(key => key < chosen) <= (open.size - 1) / 2
       and open.count(key => key > chosen) <= open.size / 2
   }
 
