@@ -1,0 +1,88 @@
+// Only order matters to a map, so one of any type has to answer as a map of its items' ranks does.
+// curves.tests checks that a map of Ints is right.
+
+import rising { Observation, Relation, RisingMap }
+
+const item_count = 7
+
+type Pick = Int where 0 <= it < item_count
+type Picks = List<Pick> where it.size <= 12
+type Step = record(Pick, Relation, Pick) | withdraw(u8) | propose(Pick, Picks)
+
+test "Moments" (steps: List<Step>) {
+  ms = [-500_000_000_000_000, -1, 0, 1, 1000, 1_800_000_000_000, 500_000_000_000_000]
+  expect_same_as_ranks(ms.map(each => Moment.from_ms(each)), steps)
+}
+
+test "floats, with both zeros and both infinities" (steps: List<Step>) {
+  expect_same_as_ranks(
+    [-F64.infinity(), -1.5, -0.0, 0.0, F64.from_bits(1), F64.max_value(), F64.infinity()],
+    steps,
+  )
+}
+
+test "Texts" (steps: List<Step>) {
+  expect_same_as_ranks<Text>(
+    ["", "Z", "a", "a name that is too long to be stored inline", "ab", "b", "é"],
+    steps,
+  )
+}
+
+test "tuples, whose second parts decide between equal zeros" (steps: List<Step>) {
+  expect_same_as_ranks<(F64, Text)>(
+    [(-1.0, "z"), (0.0, ""), (-0.0, "a"), (0.0, "a"), (0.0, "b"), (-0.0, "c"), (1.0, "")],
+    steps,
+  )
+}
+
+// The items are in order, and equal ones share a rank.
+fn expect_same_as_ranks<T: Ordered + Copy + Owned>(items: [T], steps: [Step]) {
+  expect items.size == item_count and items.is_sorted()
+  ranks = items.map(item => rank(items, item))
+  var map = RisingMap<T, T>.new(), model = RisingMap<Int, Int>.new()
+  var ever = List<Observation<T, T>>()
+  for step in steps {
+    match step {
+      :record(key, relation, value) => {
+        // Each is the new observation, or else its opponent.
+        seen = map.record(items[key], relation, items[value]) catch e { e.opposing }
+        expected = model.record(ranks[key], relation, ranks[value]) catch e { e.opposing }
+        expect ranked(items, seen) == expected
+        ever.push(seen)
+      }
+      :withdraw(pick) => if not ever.is_empty() {
+        seen = ever[Int(pick) % ever.size]
+        expect map.withdraw(seen) == model.withdraw(ranked(items, seen))
+      }
+      :propose(target, picks) => {
+        proposed = map.propose(items[target], picks.map(pick => items[pick]))
+        expect proposed.map(key => rank(items, key))
+          == model.propose(ranks[target], picks.map(pick => ranks[pick]))
+      }
+    }
+
+    expect map.size == model.size
+    expect map.observations().map(seen => ranked(items, seen)) == model.observations()
+    for at, item in items {
+      (bounds, bracket) = (map.bounds(item), map.bracket(item))
+      expect bounds.lower.map(value => rank(items, value)) == model.bounds(ranks[at]).lower
+      expect bounds.upper.map(value => rank(items, value)) == model.bounds(ranks[at]).upper
+      expect bracket.after.map(key => rank(items, key)) == model.bracket(ranks[at]).after
+      expect bracket.no_later_than.map(key => rank(items, key))
+        == model.bracket(ranks[at]).no_later_than
+    }
+  }
+}
+
+fn rank<T: Ordered + Copy + Owned>(items: [T], item: T) -> Int {
+  items.find(item) else panic("the map gave back an item that it was never given")
+}
+
+fn ranked<T: Ordered + Copy + Owned>(items: [T], seen: Observation<T, T>) -> Observation<Int, Int> {
+  Observation {
+    id: seen.id,
+    key: rank(items, seen.key),
+    relation: seen.relation,
+    value: rank(items, seen.value),
+  }
+}
