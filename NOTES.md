@@ -4,6 +4,7 @@
 - **Does "reached" mean "equaled"?** The map may jump past a target, so a target is taken to be reached at the first key whose value is at least the target.
 - **Which key is best to measure?** The spec doesn't say what "narrow" is measured in, and keys have an order but no distances. So the proposal is the key that leaves the fewest of the caller's candidates in doubt, in the worst case.
 - **Do a type's own limits count as knowledge?** They don't here. With no observation to say so, the map doesn't report that a `u8` is at least 0, or that no Int lies between 4 and 5.
+- **Should a map refuse another map's observation?** It does unless the id, key, relation and value all match a current one, which is then withdrawn. To tell those apart, `new` would need a name from its caller or a random number, and the spec asks for neither.
 
 ## Rules that must always hold
 1. The bounds that I'm given for a key are never wrong, and are the tightest that my current observations justify.

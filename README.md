@@ -44,6 +44,8 @@ demo/main.stet is a longer program, which searches a log for a time. Build it wi
 | `propose(target, candidates)` | Returns the middle one of the candidates that are in doubt, or none if there are none. They may be unsorted, and repeats count once. |
 | `has(observation)`, `observations()`, `size` | Read the current observations. The list is in order of key, and then of age. |
 
+An observation is a plain value, and doesn't know which map it came from. So it works on a copy of its map, but it also withdraws another map's observation whose id, key, relation and value are all the same. Every map numbers its own from 1, so keep track of which map each is from.
+
 Keys and values can be of any type that has `<` and owns its data, such as numbers, Moments, Texts or tuples. NaN has no place in the order, so recording one or asking the map about one panics. Check floats from outside first. A function that records in maps of different types can pass on the `Contradiction` of only one of them, and has to catch the others.
 
 `propose` sorts its candidates, `observations` copies everything, and the other calls take time logarithmic in the number of observations. With a million Int observations, those took 0.2 to 0.8 microseconds for keys in order, and 2 to 4 for shuffled keys (test/million.stet).

@@ -118,7 +118,8 @@ internal fn out_of_ids(last_id: Size) -> never {
 }
 
 // Takes back an observation, so that the map answers as if it had never been recorded. Returns
-// false, and changes nothing, if it isn't a current one.
+// false, and changes nothing, if it isn't a current one. An observation doesn't know its map, so
+// another map's counts as current if its id, key, relation and value all match.
 pub fn RisingMap.withdraw(edit self, withdrawn: Observation<K, V>) -> Bool {
   claim result == (old self).has(withdrawn)
   claim every seen: Observation<K, V> { @has(seen) == ((old self).has(seen) and seen != withdrawn) }

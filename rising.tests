@@ -122,10 +122,33 @@ test "withdrawing twice doesn't take away someone else's equal observation" {
   expect prices.observations() == [theirs, later] and prices.size == 2
 }
 
-test "an observation of another map isn't mistaken for one with the same id" {
+test "an id isn't enough to withdraw an observation, if the key, relation or value differs" {
   var prices = parcel_prices(), others = RisingMap<Int, Int>.new()
-  expect not prices.withdraw(others.record(500, :exactly, 421))
+  (key, relation, value) = each(
+    (501, Relation.exactly, 420),
+    (500, Relation.at_least, 420),
+    (500, Relation.at_most, 420),
+    (500, Relation.exactly, 421),
+  )
+  foreign = others.record(key, relation, value)
+  expect foreign.id == prices.observations()[0].id
+  expect not prices.has(foreign) and not prices.withdraw(foreign)
   expect prices == parcel_prices()
+}
+
+test "an observation doesn't know its map, so it withdraws an equal one from another" {
+  var prices = parcel_prices(), others = RisingMap<Int, Int>.new()
+  foreign = others.record(500, :exactly, 420)
+  expect prices.withdraw(foreign)
+  expect prices.observations() == parcel_prices().observations()[1..]
+  expect others.observations() == [foreign]
+}
+
+test "a copy of a map takes the original's observations, and leaves the original alone" {
+  prices = parcel_prices()
+  var trial = copy prices
+  expect trial.withdraw(prices.observations()[0])
+  expect trial.bounds(500).lower is none and prices.bounds(500).lower == 420
 }
 
 test "withdrawing the opponent makes room for a correction" {
