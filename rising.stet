@@ -231,7 +231,9 @@ fn keys_in_doubt<K: Ordered + Copy + Owned>(bracket: Bracket<K>, candidates: [K]
 pub fn RisingMap.observations(self) -> List<Observation<K, V>> {
   claim every seen: Observation<K, V> { result.has(seen) == @has(seen) }
   claim every j in 0..result.size {
-    every i in 0..j { result[i].comes_before(result[j]) }
+    every i in 0..j {
+      (result[i].key, result[i].id) < (result[j].key, result[j].id)
+    }
   }
 
   claim result.size == @size
