@@ -13,6 +13,7 @@
 4. Withdrawing an observation takes away that one alone. Those that it had made redundant count again.
 5. The key at which a target is first reached is inside the bracket that I'm given, and my observations justify no narrower one.
 6. I'm never sent to measure a key that can't narrow the bracket, and I'm always given one if any of my candidates can. Measuring it settles at least half of those in doubt.
+7. A call that I give no NaN always returns, until the map has accepted 2^56 observations. A NaN is never recorded, and never gets a bound, a bracket or a proposal.
 
 ## Other rules
 - When several observations oppose a new one equally strongly, any of them may be named, but the same calls always name the same one.

@@ -46,27 +46,42 @@ demo/main.stet is a longer program, which searches a log for a time. Build it wi
 
 An observation is a plain value, and doesn't know which map it came from. So it works on a copy of its map, but it also withdraws another map's observation whose id, key, relation and value are all the same. Every map numbers its own from 1, so keep track of which map each is from.
 
-Keys and values can be of any type that has `<` and owns its data, such as numbers, Moments, Texts or tuples. NaN has no place in the order, so recording one or asking the map about one panics. Check floats from outside first. A function that records in maps of different types can pass on the `Contradiction` of only one of them, and has to catch the others.
+Keys and values can be of any type that has `<` and owns its data, such as numbers, Moments, Texts or tuples. NaN has no place in the order, so giving one to `record`, `bounds`, `bracket`, `propose` or `is_in_doubt` panics, even inside a tuple. Check floats from outside first. A function that records in maps of different types can pass on the `Contradiction` of only one of them, and has to catch the others.
 
 `propose` sorts its candidates, `observations` copies everything, and the other calls take time logarithmic in the number of observations. With a million Int observations, those took 0.2 to 0.8 microseconds for keys in order, and 2 to 4 for shuffled keys (test/million.stet).
 
 ## What's proved
-For maps of Int to Int and of Text to Text, and for calls that return:
-- No two current observations contradict each other. An observation is refused only if a current one opposes it. That one is named, and nothing changes.
-- Recording adds just that observation, and withdrawing removes just that one. `has`, `observations` and `size` agree on which are current.
+The proofs cover six kinds of map: Int to Moment, and each of Int, Text, F64, Moment and `(Int, F64, Text)` to itself. The claims are in rising.stet, tree.stet, proved.stet and curves.stet.
+
+Each call:
+- A call that isn't given NaN returns, with no panic and no endless loop, unless it runs out of memory, stack or ids (see below).
+- NaN is never recorded, and a question about bounds, brackets or proposals that has one is never answered. That includes a NaN inside a tuple, or among other candidates.
+- No two current observations contradict each other. An observation is refused only if a current one opposes it. One that opposes it most strongly is named, and nothing changes.
+- Recording adds just that observation, and withdrawing removes just that one. `has`, `observations` and `size` agree on which are current, and the list is in order of key and then of age.
 - Each bound is the strongest that any current observation sets at that key, so one that was redundant counts again when it's the strongest left.
 - A bracket rules out exactly the keys that some current observation shows to fall short of the target, or to reach it.
-- A key is proposed exactly when some candidate is in doubt. It's one of those, and at most half of them lie on either side of it.
-- The tree that holds the observations stays balanced.
+- A key is proposed exactly when some candidate is in doubt. It's the middle one of those, or the smaller of two middle ones. Recording its exact value settles it, and all those on one side of it.
+- The tree that holds the observations stays balanced, and is never more than 113 levels deep.
 
-For maps of Int to Int, also (proved.stet):
+The answers are never wrong:
 - If the real values never fall and the observations are true, then the real values are within the bounds, no bracket is wrong, and no true observation is refused.
 - An exact value is accepted exactly when it's within its key's bounds, and a key is in doubt exactly when its bounds allow values on both sides of the target.
 - Recording an observation and then withdrawing it leaves every bound and bracket as it was.
 
-## What's only tested
-- That some rising curve really attains each bound and each end of a bracket, and that no other proposal has a better worst case. The tests list every curve of a small world.
-- That the opponent that's named is the strongest one, and that the smaller of two middle candidates is proposed.
-- Floats, the text of messages, and speed.
+The answers couldn't be tighter. Here a *curve* has a value at every key of its type, never falls, and fits every current observation:
+- For each value within a key's bounds, including the bounds themselves, some curve has that value there.
+- For each key in a bracket, including `no_later_than`, some curve first reaches the target there. Without `no_later_than`, some curve never reaches it. These two leave out a target that's the least value of its type, such as `""`, which the map doesn't know that every key reaches.
 
-Refusing NaN, and overflow of the map's counters, are checked at run time.
+## What's only tested
+- That no other proposal has a better worst case. The tests list every curve of a small world.
+- That `has` and `withdraw` return false, and don't panic, for an observation that was built by hand around a NaN.
+- That NaN is refused inside a list.
+- The text of messages, and speed.
+
+Other types of key and value run the same generic code, but the proofs above aren't made for them.
+
+## What's checked at run time
+Each of these is a panic:
+- A key, a value, a target or a candidate that holds NaN.
+- Recording in a map that has already accepted 2^56 observations.
+- Running out of stack, in a call that recurses down the tree.
