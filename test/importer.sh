@@ -10,7 +10,14 @@ cd "$program"
 stet new . tool empty > /dev/null
 stet add "$package" local/rising > /dev/null
 
-# A program whose keys hold a list can be proved, as its release requires.
+# Proves the program, and says whether that took any of the package's claims.
+proves_our_claims() {
+  stet prove --thorough -v > proof.txt 2>&1 || { cat proof.txt; exit 1; }
+  grep '^deps/local.rising/.*: proved' proof.txt
+}
+
+# A program that claims nothing has none of our claims to prove, so no type can stop its release.
+# This one makes every call.
 cat > src/main.stet <<'END'
 import local/rising { RisingMap }
 
@@ -18,8 +25,21 @@ data Version { major: Int, minor: Int, patch: Int, tags: List<Text> }
 Version is Ordered
 
 fn main() {
-  var schemas = RisingMap<Version, Int>.new()
-  _ = schemas.record(Version { major: 1, minor: 0, patch: 0, tags: ["rc"] }, :exactly, 7)
+  use_every_call(Version { major: 1, minor: 0, patch: 0, tags: ["rc"] }, 7)
+}
+
+fn use_every_call<K: Ordered + Copy + Owned, V: Ordered + Copy + Owned>(key: K, value: V) {
+  var map = RisingMap<K, V>.new()
+  seen = map.record(key, :exactly, value) catch e { e.opposing }
+  _ = map.has(seen)
+  _ = map.bounds(key)
+  _ = map.bracket(value).is_in_doubt(key)
+  _ = map.propose(value, [key])
+  _ = map.observations()
+  _ = map.withdraw(seen)
 }
 END
-stet prove --thorough
+if proves_our_claims; then
+  echo "A program that claims nothing had to prove those claims."
+  exit 1
+fi
