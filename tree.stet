@@ -2,15 +2,20 @@
 //
 // It keeps every observation, even one that stronger ones make redundant. Each node knows the
 // highest floor and the lowest ceiling in its subtree, so a search follows a single path down.
+//
+// Nothing here is `pub`, since a user's release would have to prove the `proved require`s of a
+// `pub` function again for its own types, and for some types it can't.
 
 import ./observation { Observation }
 
 // The largest Size. A tree is no taller than its count, so its height fits in a Size too.
 const max_count = 1 << 56
 
-pub type Tree<K: Ordered + Copy + Owned, V: Ordered + Copy + Owned> = empty | branch(Node<K, V>)
+internal type Tree<K: Ordered + Copy + Owned, V: Ordered + Copy + Owned> =
+  | empty
+  | branch(Node<K, V>)
 
-pub type Node<K: Ordered + Copy + Owned, V: Ordered + Copy + Owned> {
+internal type Node<K: Ordered + Copy + Owned, V: Ordered + Copy + Owned> {
   left: Tree<K, V>,
   observation: Observation<K, V>,
   right: Tree<K, V>,
@@ -27,14 +32,14 @@ pub type Node<K: Ordered + Copy + Owned, V: Ordered + Copy + Owned> {
     == lower(@left.lowest_ceiling(), lower(ceiling_of(@observation), @right.lowest_ceiling()))
 
 // Whether an observation is anywhere in the tree. Unlike `has`, it doesn't rely on their order.
-pub spec fn Tree.holds(self, seen: Observation<K, V>) -> Bool {
+internal spec fn Tree.holds(self, seen: Observation<K, V>) -> Bool {
   claim if result { seen.is_ordered() }
 
   self is :branch(node)
     and (node.left.holds(seen) or node.observation == seen or node.right.holds(seen))
 }
 
-pub spec fn Tree.count(self) -> Int {
+internal spec fn Tree.count(self) -> Int {
   claim result >= @height()
 
   // So even the largest tree is at most 113 levels deep, and it's safe to recurse down it.
@@ -72,7 +77,7 @@ spec fn are_in_order<K: Ordered + Copy + Owned, V: Ordered + Copy + Owned>(
 }
 
 // Returns the tree with one more observation, whose id mustn't be in it yet.
-pub fn Tree.adding(take self, take added: Observation<K, V>) -> Tree<K, V> {
+internal fn Tree.adding(take self, take added: Observation<K, V>) -> Tree<K, V> {
   proved require every seen: Observation<K, V> {
     if @holds(seen) { seen.id != added.id }
   }
@@ -94,7 +99,7 @@ pub fn Tree.adding(take self, take added: Observation<K, V>) -> Tree<K, V> {
   }
 }
 
-pub fn Tree.has(self, sought: Observation<K, V>) -> Bool {
+internal fn Tree.has(self, sought: Observation<K, V>) -> Bool {
   claim result == @holds(sought)
 
   // Equal floats needn't be identical, as 0.0 and -0.0 aren't.
@@ -108,7 +113,7 @@ pub fn Tree.has(self, sought: Observation<K, V>) -> Bool {
 }
 
 // Returns the tree without an observation.
-pub fn Tree.removing(take self, removed: Observation<K, V>) -> Tree<K, V> {
+internal fn Tree.removing(take self, removed: Observation<K, V>) -> Tree<K, V> {
   proved require @count() <= max_count
   claim every seen: Observation<K, V> {
     result.holds(seen) == ((old self).holds(seen) and seen != removed)
@@ -152,7 +157,7 @@ fn Tree.split_first(take self) -> (Observation<K, V>, Tree<K, V>) {
 }
 
 // Returns the highest value of any floor at `key` or a smaller key.
-pub fn Tree.lower_bound(self, key: K) -> V? {
+internal fn Tree.lower_bound(self, key: K) -> V? {
   proved require key == key
   claim every seen: Observation<K, V> {
     if @holds(seen) and seen.is_floor() and seen.key <= key { is_at_least(result, seen.value) }
@@ -171,7 +176,7 @@ pub fn Tree.lower_bound(self, key: K) -> V? {
 }
 
 // Returns the lowest value of any ceiling at `key` or a larger key.
-pub fn Tree.upper_bound(self, key: K) -> V? {
+internal fn Tree.upper_bound(self, key: K) -> V? {
   proved require key == key
   claim every seen: Observation<K, V> {
     if @holds(seen) and seen.is_ceiling() and seen.key >= key { is_below(result, seen.value, true) }
@@ -193,7 +198,7 @@ pub fn Tree.upper_bound(self, key: K) -> V? {
 }
 
 // Returns the first floor whose value is at least `limit`.
-pub fn Tree.first_floor(self, limit: V) -> Observation<K, V>? {
+internal fn Tree.first_floor(self, limit: V) -> Observation<K, V>? {
   claim if result is some(found) { @holds(found) and found.is_floor() and found.value >= limit }
   claim every seen: Observation<K, V> {
     if @holds(seen) and seen.is_floor() and seen.value >= limit {
@@ -209,7 +214,7 @@ pub fn Tree.first_floor(self, limit: V) -> Observation<K, V>? {
 }
 
 // Returns the last ceiling whose value is below `limit`, or equal to it if that's allowed.
-pub fn Tree.last_ceiling(self, limit: V, or_equal: Bool) -> Observation<K, V>? {
+internal fn Tree.last_ceiling(self, limit: V, or_equal: Bool) -> Observation<K, V>? {
   claim if result is some(found) {
     @holds(found) and is_below(ceiling_of(found), limit, or_equal)
   }
@@ -231,7 +236,7 @@ pub fn Tree.last_ceiling(self, limit: V, or_equal: Bool) -> Observation<K, V>? {
 }
 
 // Pushes a copy of each observation, in order.
-pub fn Tree.append_to(self, edit list: List<Observation<K, V>>) {
+internal fn Tree.append_to(self, edit list: List<Observation<K, V>>) {
   claim identical(list, old list + @in_order())
 
   :branch(node) = self else return
