@@ -12,7 +12,7 @@ stet add "$package" local/rising > /dev/null
 
 # Proves the program, and says whether that took any of the package's claims.
 proves_our_claims() {
-  stet prove --thorough -v > proof.txt 2>&1 || { cat proof.txt; exit 1; }
+  stet prove --thorough -v > proof.txt 2>&1 || { cat proof.txt >&2; exit 1; }
   grep '^deps/local.rising/.*: proved' proof.txt
 }
 
@@ -41,5 +41,31 @@ fn use_every_call<K: Ordered + Copy + Owned, V: Ordered + Copy + Owned>(key: K, 
 END
 if proves_our_claims; then
   echo "A program that claims nothing had to prove those claims."
+  exit 1
+fi
+
+# A program can rest a claim of its own on ours, which are then proved for its types.
+cat > src/main.stet <<'END'
+import local/rising { RisingMap }
+
+data Version { major: Int, minor: Int, patch: Int, tags: List<Text> }
+Version is Ordered
+
+fn main() {
+  _ = pin(Version { major: 1, minor: 0, patch: 0, tags: ["rc"] }, 7)
+  _ = pin<List<Text>, List<Text>>(["usr"], ["bin"])
+  _ = pin(0.5, 1.5)
+}
+
+fn pin<K: Ordered + Copy + Owned, V: Ordered + Copy + Owned>(key: K, value: V) -> RisingMap<K, V> {
+  claim result.bounds(key).lower == value and result.bounds(key).upper == value
+
+  var map = RisingMap<K, V>.new()
+  _ = map.record(key, :exactly, value) catch _ {}
+  map
+}
+END
+if ! proves_our_claims > /dev/null; then
+  echo "The report lists none of our claims, so the check above can't have seen them either."
   exit 1
 fi
