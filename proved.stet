@@ -245,6 +245,13 @@ pub type Triple = (Int, F64, Text)
 
 pub fn use_with_tuples(inputs: Inputs<Triple, Triple>) { use_every_law(inputs) }
 
+pub type Words = List<Text>
+
+// The prover is slow to compare lists, so they get each call's own claims, but not the other laws.
+pub fn use_with_lists(edit map: RisingMap<Words, Words>, call: Call<Words, Words>) {
+  every_call_returns(edit map, call)
+}
+
 fn use_every_law<K: Ordered + Copy + Owned, V: Ordered + Copy + Owned>(inputs: Inputs<K, V>) {
   // This gives the lemmas their types.
   proof use_every_lemma(inputs)
