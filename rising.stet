@@ -223,7 +223,17 @@ fn keys_in_doubt<K: Ordered + Copy + Owned>(bracket: Bracket<K>, candidates: [K]
 
   var keys = candidates.filter(key => bracket.is_in_doubt(key))
   keys.sort()
+  prove every j in 0..keys.size {
+    every i in 0..j { keys[i] <= keys[j] }
+  }
+
   keys.dedup()
+  prove every j in 0..keys.size {
+    every i in 0..j { keys[i] <= keys[j] }
+  }
+
+  prove every j in 1..keys.size { keys[j - 1] != keys[j] }
+  prove every j in 1..keys.size { keys[j - 1] < keys[j] }
   keys
 }
 

@@ -277,13 +277,19 @@ fn balanced<K: Ordered + Copy + Owned, V: Ordered + Copy + Owned>(
 
   if left.height() > right.height() + 1 {
     (outer, top, inner) = left.parts()
+    proof order_carries_on(outer, top, middle, right)
     if outer.height() >= inner.height() { return joined(outer, top, joined(inner, middle, right)) }
     (before, pivot, after) = inner.parts()
+    proof order_carries_on(outer, top, pivot, after)
+    proof order_carries_on(before, pivot, middle, right)
     joined(joined(outer, top, before), pivot, joined(after, middle, right))
   } else if right.height() > left.height() + 1 {
     (inner, top, outer) = right.parts()
+    proof order_carries_on(left, middle, top, outer)
     if outer.height() >= inner.height() { return joined(joined(left, middle, inner), top, outer) }
     (before, pivot, after) = inner.parts()
+    proof order_carries_on(left, middle, pivot, after)
+    proof order_carries_on(before, pivot, top, outer)
     joined(joined(left, middle, before), pivot, joined(after, top, outer))
   } else {
     joined(left, middle, right)
@@ -368,4 +374,17 @@ proof fn summaries_are_exact<K: Ordered + Copy + Owned, V: Ordered + Copy + Owne
     summaries_are_exact(node.left)
     summaries_are_exact(node.right)
   }
+}
+
+// If `left`, `first`, `second` and `right` each come before the next, then either observation can
+// stand between the two trees. For keys that hold a list, the prover needs this for a rotation.
+proof fn order_carries_on<K: Ordered + Copy + Owned, V: Ordered + Copy + Owned>(
+  left: Tree<K, V>,
+  first: Observation<K, V>,
+  second: Observation<K, V>,
+  right: Tree<K, V>,
+) {
+  require are_in_order(left, first, :empty), are_in_order(:empty, second, right)
+  require first.comes_before(second)
+  claim are_in_order(left, first, right) and are_in_order(left, second, right)
 }
