@@ -277,6 +277,8 @@ fn balanced<K: Ordered + Copy + Owned, V: Ordered + Copy + Owned>(
 
   if left.height() > right.height() + 1 {
     (outer, top, inner) = left.parts()
+
+    // `top` can go above `right`. Without this step, an importer's proof needs a long search.
     proof order_carries_on(outer, top, middle, right)
     if outer.height() >= inner.height() { return joined(outer, top, joined(inner, middle, right)) }
     (before, pivot, after) = inner.parts()
@@ -285,6 +287,8 @@ fn balanced<K: Ordered + Copy + Owned, V: Ordered + Copy + Owned>(
     joined(joined(outer, top, before), pivot, joined(after, middle, right))
   } else if right.height() > left.height() + 1 {
     (inner, top, outer) = right.parts()
+
+    // Likewise, `top` can go above `left`.
     proof order_carries_on(left, middle, top, outer)
     if outer.height() >= inner.height() { return joined(joined(left, middle, inner), top, outer) }
     (before, pivot, after) = inner.parts()
