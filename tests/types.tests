@@ -35,6 +35,29 @@ test "tuples, whose second parts decide between equal zeros" (steps: List<Step>)
   )
 }
 
+test "lists of floats, where a prefix comes first and both zeros are equal" (steps: List<Step>) {
+  expect_same_as_ranks<List<F64>>(
+    [[], [-1.0, 9.0], [0.0], [-0.0], [-0.0, -F64.infinity()], [0.0, 0.0], [1.0]],
+    steps,
+  )
+}
+
+data Version { major: Int, tags: List<Text> }
+Version is Ordered
+
+test "a user's own record" (steps: List<Step>) {
+  parts: List<(Int, List<Text>)> = [
+    (0, ["z"]),
+    (1, []),
+    (1, [""]),
+    (1, ["a", "z"]),
+    (1, ["ab"]),
+    (2, []),
+    (10, []),
+  ]
+  expect_same_as_ranks(parts.map(((major, tags)) => Version { major, tags }), steps)
+}
+
 // The items are in order, and equal ones share a rank.
 fn expect_same_as_ranks<T: Ordered + Copy + Owned>(items: [T], steps: [Step]) {
   expect items.size == item_count and items.is_sorted()
