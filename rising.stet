@@ -57,6 +57,7 @@ pub type RisingMap<K: Ordered + Copy + Owned, V: Ordered + Copy + Owned> {
 
 pub fn RisingMap.new() -> RisingMap<K, V> {
   claim every seen: Observation<K, V> { not result.has(seen) }
+  claim result.last_id == 0
 
   RisingMap { tree: :empty, last_id: 0, size: 0 }
 }
