@@ -180,8 +180,17 @@ fn withdrawing_undoes_recording<K: Ordered + Copy + Owned, V: Ordered + Copy + O
   _ = known.withdraw(added)
 }
 
-// Every call returns, whatever the map holds, unless it's given NaN. The claims are here, and not
-// on each call, so that they also rule out a `require` that turns a valid argument away.
+// So `has` and `withdraw` return false for an observation that was built by hand around a NaN.
+proof fn nan_is_never_current<K: Ordered + Copy + Owned, V: Ordered + Copy + Owned>(
+  known: RisingMap<K, V>,
+  seen: Observation<K, V>,
+) {
+  claim if known.has(seen) { seen == seen }
+}
+
+// Every call returns, whatever the map holds, unless it's given NaN, and `has` and `withdraw`
+// return even then. The claims are here, and not on each call, so that they also rule out a
+// `require` that turns a valid argument away.
 fn every_call_returns<K: Ordered + Copy + Owned, V: Ordered + Copy + Owned>(
   edit map: RisingMap<K, V>,
   call: Call<K, V>,
@@ -189,7 +198,7 @@ fn every_call_returns<K: Ordered + Copy + Owned, V: Ordered + Copy + Owned>(
   claim never panics except [rising.out_of_ids, "deep recursion"]
   claim terminates
 
-  if call == call { make_call(edit map, call) }
+  if call == call or call is :has(_) | :withdraw(_) { make_call(edit map, call) }
 }
 
 fn make_call<K: Ordered + Copy + Owned, V: Ordered + Copy + Owned>(
@@ -277,6 +286,7 @@ proof fn use_every_lemma<K: Ordered + Copy + Owned, V: Ordered + Copy + Owned>(
   if key == key and value == value and less == less and less < value {
     bounds_never_cross_or_fall(map, key, key)
     doubt_follows_from_bounds(map, value, key)
+    nan_is_never_current(map, inputs.seen)
     if describes(map, inputs.truth) {
       real_values_are_within_bounds(map, inputs.truth)
       brackets_are_never_wrong(map, inputs.truth, value)
