@@ -44,18 +44,18 @@ demo/main.stet is a longer program, which searches a log for a time. Build it wi
 | `propose(target, candidates)` | Returns the middle one of the candidates that are in doubt, or none if there are none. They may be unsorted, and repeats count once. |
 | `has(observation)`, `observations()`, `size` | Read the current observations. The list is in order of key, and then of age. |
 
-An observation is a plain value, and doesn't know which map it came from. So it works on a copy of its map, but it also withdraws another map's observation whose id, key, relation and value are all the same. Every map numbers its own from 1, so keep track of which map each is from.
+An observation is a plain value, and doesn't know which map it came from. So it works on a copy of its map, but it also withdraws another map's observation whose id, key, relation and value are all the same. Every map numbers its own from 1, and a copy carries on from its original's count. So keep track of which map each is from, and if you go back to an earlier copy, drop the observations that you recorded since.
 
-Keys and values can be of any type that has `<` and owns its data, such as numbers, Moments, Texts or tuples. NaN has no place in the order, so giving one to `record`, `bounds`, `bracket`, `propose` or `is_in_doubt` panics, even inside a tuple. Check floats from outside first. A function that records in maps of different types can pass on the `Contradiction` of only one of them, and has to catch the others.
+Keys and values can be of any type that has `<` and owns its data, such as numbers, Moments, Texts or tuples. NaN has no place in the order, so giving one to `record`, `bounds`, `bracket`, `propose` or `is_in_doubt` panics, even inside a tuple. Check floats from outside first. A function that records in maps of different types can pass on the `Contradiction` of only one of them, and has to catch the others. Stet won't print a whole `Bounds` or `Bracket` that holds a Text or a list, so print its fields.
 
-`propose` sorts its candidates, `observations` copies everything, and the other calls take time logarithmic in the number of observations. With a million Int observations, those took 0.2 to 0.8 microseconds for keys in order, and 2 to 4 for shuffled keys (test/million.stet).
+`propose` sorts its candidates, `observations` copies everything, and the other calls take time logarithmic in the number of observations. With a million Int observations, those took 0.2 to 0.8 microseconds for keys in order, and 2 to 4 for shuffled keys (test/million.stet). Values are copied at each level of the tree, so a very long one slows the calls around it. One Text of a megabyte, as the highest value, took `record` from 1 microsecond to 300.
 
 ## What's proved
-The proofs cover six kinds of map: Int to Moment, and each of Int, Text, F64, Moment and `(Int, F64, Text)` to itself. The claims are in rising.stet, tree.stet, proved.stet and curves.stet.
+The proofs cover six kinds of map: Int to Moment, and each of Int, Text, F64, Moment and `(Int, F64, Text)` to itself. For `List<Text>` to itself they cover the rules under "Each call", apart from the one on proposals. The claims are in rising.stet, tree.stet, proved.stet and curves.stet.
 
 Each call:
 - A call that isn't given NaN returns, with no panic and no endless loop, unless it runs out of memory, stack or ids (see below).
-- NaN is never recorded, and a question about bounds, brackets or proposals that has one is never answered. That includes a NaN inside a tuple, or among other candidates.
+- NaN is never recorded, and a question about bounds, brackets or proposals that has one is never answered. That includes a NaN inside a tuple, or among other candidates. `has` and `withdraw` return false for an observation that was built by hand around one.
 - No two current observations contradict each other. An observation is refused only if a current one opposes it. One that opposes it most strongly is named, and nothing changes.
 - Recording adds just that observation, and withdrawing removes just that one. `has`, `observations` and `size` agree on which are current, and the list is in order of key and then of age.
 - Each bound is the strongest that any current observation sets at that key, so one that was redundant counts again when it's the strongest left.
@@ -74,11 +74,11 @@ The answers couldn't be tighter. Here a *curve* has a value at every key of its 
 
 ## What's only tested
 - That no other proposal has a better worst case. The tests list every curve of a small world.
-- That `has` and `withdraw` return false, and don't panic, for an observation that was built by hand around a NaN.
 - That NaN is refused inside a list.
+- That a program which adds the package has none of its claims to prove, unless one of its own relies on them (test/importer.sh).
 - The text of messages, and speed.
 
-Other types of key and value run the same generic code, but the proofs above aren't made for them.
+Other types of key and value run the same generic code, but the proofs above aren't made for them. If a claim of yours relies on the map's, your `stet prove` proves those again for your types. That can run out of time for lists or arrays, as it does for `List<List<Int>>` and `[F64; 3]`. Make yours a `tested claim` then.
 
 ## What's checked at run time
 Each of these is a panic:
