@@ -39,6 +39,7 @@ demo/main.stet is a longer program, which searches a log for a time. Build it wi
 |-|-|
 | `record(key, relation, value)` | Records that the value at a key is `:exactly`, `:at_least` or `:at_most` this one, and returns the `Observation`. If the values would have to fall, it fails with a `Contradiction`, whose `opposing` observation is one that sets the broken bound. Values may stay level. |
 | `withdraw(observation)` | Takes one back, so that any that it made redundant count again. Returns false if it wasn't current. Recording the same thing twice makes two observations, which are withdrawn separately. |
+| `opponents(key, relation, value)` | Lists every current observation that opposes this one, redundant ones too, in order of key and then of age. It changes nothing, and is empty exactly when `record` would accept. |
 | `bounds(key)` | Returns the `lower` and `upper` bound, both inclusive. A side that nothing limits is none. |
 | `bracket(target)` | Says that the first key whose value is at least the target is `after` one key and `no_later_than` another. Either may be none, and without the second the target may never be reached. The bracket's `is_in_doubt(key)` is true strictly between them. |
 | `propose(target, candidates)` | Returns the middle one of the candidates that are in doubt, or none if there are none. They may be unsorted, and repeats count once. |

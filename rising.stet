@@ -254,6 +254,18 @@ pub fn RisingMap.observations(self) -> List<Observation<K, V>> {
   list
 }
 
+// Returns every current observation that opposes this one, even a redundant one, in order of key
+// and then of age. There are none exactly when `record` would accept it.
+pub fn RisingMap.opponents(self, key: K, relation: Relation, value: V) -> List<Observation<K, V>> {
+  require key == key and value == value, "a key or a value can't be NaN"
+
+  // At most one of these finds any, since what they found would oppose each other.
+  var list = List<Observation<K, V>>()
+  if relation != :at_least { @tree.append_floors_above(key, value, edit list) }
+  if relation != :at_most { @tree.append_ceilings_below(key, value, edit list) }
+  list
+}
+
 // Returns an observation that sets a bound which `added` breaks, if it breaks one.
 fn RisingMap.opponent_of(self, added: Observation<K, V>) -> Observation<K, V>? {
   proved require added.is_ordered()

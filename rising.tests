@@ -240,7 +240,7 @@ test "one NaN among the candidates is refused, wherever it is" {
 }
 
 test "NaN is refused by each call, even inside a tuple or a list" {
-  sim.allow_panics(28)
+  sim.allow_panics(36)
   nan = 0.0 / 0.0
   expect_refused(1.0, nan)
   expect_refused((1.0, 1), (nan, 1))
@@ -258,6 +258,8 @@ fn expect_refused<T: Ordered + Copy + Owned>(good: T, bad: T) {
       var scratch = copy map
       _ = scratch.record(key, :exactly, value) catch _ {}
     })
+
+    expect panics(() => { _ = map.opponents(key, :exactly, value) })
   }
 
   expect panics(() => { _ = map.bounds(bad) })

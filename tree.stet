@@ -245,6 +245,30 @@ internal fn Tree.append_to(self, edit list: List<Observation<K, V>>) {
   node.right.append_to(edit list)
 }
 
+// Pushes, in order, a copy of each floor at `key` or a smaller key whose value is above `limit`.
+internal fn Tree.append_floors_above(self, key: K, limit: V, edit list: List<Observation<K, V>>) {
+  :branch(node) = self else return
+  if not is_above(node.highest_floor, limit) { return }
+  node.left.append_floors_above(key, limit, edit list)
+  if node.observation.key > key { return }
+  if is_above(floor_of(node.observation), limit) { list.push(node.observation) }
+  node.right.append_floors_above(key, limit, edit list)
+}
+
+// Pushes, in order, a copy of each ceiling at `key` or a larger key whose value is below `limit`.
+internal fn Tree.append_ceilings_below(self, key: K, limit: V, edit list: List<Observation<K, V>>) {
+  :branch(node) = self else return
+  if not is_below(node.lowest_ceiling, limit, or_equal: false) { return }
+  if node.observation.key >= key {
+    node.left.append_ceilings_below(key, limit, edit list)
+    if is_below(ceiling_of(node.observation), limit, or_equal: false) {
+      list.push(node.observation)
+    }
+  }
+
+  node.right.append_ceilings_below(key, limit, edit list)
+}
+
 fn Tree.height(self) -> Size {
   if self is :branch(node) { node.height } else { 0 }
 }
@@ -347,6 +371,8 @@ fn lower<V: Ordered>(take a: V?, take b: V?) -> V? {
 }
 
 fn is_at_least<V: Ordered>(floor: V?, limit: V) -> Bool { floor is some(value) and value >= limit }
+
+fn is_above<V: Ordered>(floor: V?, limit: V) -> Bool { floor is some(value) and value > limit }
 
 fn is_below<V: Ordered>(ceiling: V?, limit: V, or_equal: Bool) -> Bool {
   ceiling is some(value) and (value < limit or (or_equal and value == limit))

@@ -81,12 +81,17 @@ test "the map says all that the possible curves agree on, and no more" (steps: L
     match step {
       :record(key, relation, value) => {
         offered = Observation<Int, Int> { id: ever.size + 1, key, relation, value }
+        opponents = map.opponents(key, relation, value)
+        possible = curves_that_fit([offered])
+        expect opponents
+          == map.observations().filter(seen => not possible.any(curve => fits(curve, seen)))
         accepted = map.record(key, relation, value) catch e {
+          expect opponents.has(e.opposing)
           expect current.has(e.opposing) and curves_that_fit([offered, e.opposing]).is_empty()
           continue
         }
 
-        expect accepted == offered
+        expect accepted == offered and opponents.is_empty()
         ever.push(accepted)
         current.push(accepted)
       }

@@ -67,6 +67,9 @@ fn expect_same_as_ranks<T: Ordered + Copy + Owned>(items: [T], steps: [Step]) {
   for step in steps {
     match step {
       :record(key, relation, value) => {
+        expect map.opponents(items[key], relation, items[value]).map(seen => ranked(items, seen))
+          == model.opponents(ranks[key], relation, ranks[value])
+
         // Each is the new observation, or else its opponent.
         seen = map.record(items[key], relation, items[value]) catch e { e.opposing }
         expected = model.record(ranks[key], relation, ranks[value]) catch e { e.opposing }
