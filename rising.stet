@@ -2,6 +2,8 @@
 
 pub module
 
+part revision
+
 import ./observation
 import ./tree { Tree }
 
@@ -102,7 +104,7 @@ pub fn RisingMap.record(
     every seen: Observation<K, V> { @has(seen) == ((old self).has(seen) or seen == result) }
   }
 
-  if @last_id == max_id { out_of_ids(@last_id) }
+  if @last_id == max_id { out_of_ids(@last_id, 1) }
   added = Observation { id: @last_id + 1, key, relation, value }
   if @opponent_of(added) is some(opposing) { fail Contradiction { opposing } }
   @tree = replace(edit @tree, :empty).adding(added)
@@ -112,8 +114,8 @@ pub fn RisingMap.record(
 }
 
 // This is the one panic that proved.stet allows a valid call, so its caller has to justify it.
-internal fn out_of_ids(last_id: Size) -> never {
-  proved require last_id == 1 << 56
+internal fn out_of_ids(last_id: Size, needed: Size) -> never {
+  proved require last_id + needed > 1 << 56
 
   panic("a map can't accept more than 2^56 observations")
 }

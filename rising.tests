@@ -240,7 +240,7 @@ test "one NaN among the candidates is refused, wherever it is" {
 }
 
 test "NaN is refused by each call, even inside a tuple or a list" {
-  sim.allow_panics(36)
+  sim.allow_panics(44)
   nan = 0.0 / 0.0
   expect_refused(1.0, nan)
   expect_refused((1.0, 1), (nan, 1))
@@ -260,6 +260,10 @@ fn expect_refused<T: Ordered + Copy + Owned>(good: T, bad: T) {
     })
 
     expect panics(() => { _ = map.opponents(key, :exactly, value) })
+    expect panics(() => {
+      var scratch = copy map
+      _ = scratch.revise([], [Entry { key, relation: :exactly, value }]) catch _ {}
+    })
   }
 
   expect panics(() => { _ = map.bounds(bad) })
@@ -271,6 +275,7 @@ fn expect_refused<T: Ordered + Copy + Owned>(good: T, bad: T) {
   // An observation that was built by hand around a NaN just isn't current.
   for made_up in [Observation { ..seen, key: bad }, Observation { ..seen, value: bad }] {
     expect not map.has(made_up) and not map.withdraw(made_up)
+    expect map.revise([made_up], []) fails :not_current(_)
   }
 
   expect map.observations() == [seen]
@@ -286,6 +291,40 @@ test "a map that has used its last id can do everything but record" {
     var spent = copy prices
     _ = spent.record(1000, :exactly, 600) catch _ {}
   })
+}
+
+test "NaN in an entry panics, even if the revision would fail before it came to that entry" {
+  sim.allow_panics(1)
+  stale = Observation<F64, F64> { id: 1, key: 1.0, relation: :exactly, value: 1.0 }
+  withdrawals = List.filled(each(0, 1), stale)
+  entries = [(1.0, 5.0), (2.0, 4.0), (3.0, 0.0 / 0.0)].map(((key, value)) => Entry {
+    key,
+    relation: :exactly,
+    value,
+  })
+
+  expect panics(() => {
+    var map = RisingMap<F64, F64>.new()
+    _ = map.revise(withdrawals, entries) catch _ {}
+  })
+}
+
+test "a revision runs out of ids only if it would otherwise succeed" {
+  sim.allow_panics(1)
+  var prices = RisingMap { ..parcel_prices(), last_id: max_id - 2 }
+  fits = Entry<Int, Int> { key: 1000, relation: :exactly, value: 600 }
+  too_low = Entry { ..fits, key: 1500, value: 0 }
+  expect panics(() => {
+    var spent = copy prices
+    _ = spent.revise([], [fits; 3]) catch _ {}
+  })
+
+  recorded = prices.revise([], [fits; 2])
+  expect recorded.map(seen => seen.id) == [max_id - 1, max_id]
+  expect prices.revise(recorded, []).is_empty()
+  expect prices.revise(recorded, [fits]) fails :not_current(_)
+  expect prices.revise([], [fits, too_low]) fails :entries_contradict(1, 0)
+  expect prices.revise([], [too_low]) fails :opposed(0, _)
 }
 
 fn panics(call: fn()) -> Bool {

@@ -112,6 +112,17 @@ internal fn Tree.has(self, sought: Observation<K, V>) -> Bool {
   if sought.comes_before(node.observation) { node.left.has(sought) } else { node.right.has(sought) }
 }
 
+// Returns the tree's own observation that equals `sought`.
+internal fn Tree.find(self, sought: Observation<K, V>) -> Observation<K, V>? {
+  :branch(node) = self else return none
+  if sought == node.observation { return node.observation }
+  if sought.comes_before(node.observation) {
+    node.left.find(sought)
+  } else {
+    node.right.find(sought)
+  }
+}
+
 // Returns the tree without an observation.
 internal fn Tree.removing(take self, removed: Observation<K, V>) -> Tree<K, V> {
   proved require @count() <= max_count

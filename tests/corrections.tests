@@ -1,6 +1,6 @@
 // Examples of finding opponents and revising a map.
 
-import rising { RisingMap }
+import rising { Entry, Observation, Relation, RisingMap }
 
 type Prices = RisingMap<Int, Int>
 
@@ -16,10 +16,88 @@ fn six_prices() -> Prices {
   prices
 }
 
+// Returns the observations of `six_prices` that have these ids.
+fn numbered(ids: [Int]) -> List<Observation<Int, Int>> {
+  by_age = six_prices().observations().sorted_by(seen => seen.id)
+  ids.map(id => by_age[id - 1])
+}
+
+fn entry(relation: Relation, cents: Int, grams: Int) -> Entry<Int, Int> {
+  Entry { key: grams, relation, value: cents }
+}
+
+const contradictory: List<Entry<Int, Int>> = [
+  entry(:at_least, 500, 600),
+  entry(:at_least, 800, 700),
+  entry(:at_most, 450, 900),
+]
+
+// Returns the message of a revision that fails, and expects it to change nothing and use no ids.
+fn failure(take prices: Prices, withdrawals: [Int], entries: [Entry<Int, Int>]) -> Text {
+  before = prices.observations()
+  _ = prices.revise(numbered(withdrawals), entries) catch e {
+    expect prices.observations() == before and prices.size == before.size
+    expect prices.record(3000, :exactly, 950).id == 7
+    return "{e}"
+  }
+
+  "accepted"
+}
+
 test "opponents are listed by key and then by age, redundant ones too" {
   prices = six_prices()
   expect prices.opponents(500, :exactly, 700).map(seen => seen.id) == [1, 6, 2, 3]
   expect prices.opponents(750, :at_least, 620).map(seen => seen.id) == [2]
   expect prices.opponents(1500, :at_most, 500).map(seen => seen.id) == [2, 4]
   expect prices.opponents(1200, :exactly, 600).is_empty()
+}
+
+test "a revision is refused until every opponent is withdrawn" {
+  var prices = six_prices()
+  entries = [entry(:exactly, 950, 3000), entry(:exactly, 680, 1000)]
+  expect failure(prices, [2], entries) == "entry 1 contradicts observation 3: at most 650 at 1000"
+
+  recorded = prices.revise(numbered([2, 3, 2]), entries)
+  expect recorded.map(seen => (seen.id, seen.key)) == [(7, 3000), (8, 1000)]
+  expect prices.size == 6
+  expect prices.bounds(1200).lower == 680 and prices.bounds(1200).upper == 900
+}
+
+test "entries that contradict each other are named before any opposing observation" {
+  expect failure(six_prices(), [], contradictory) == "entry 2 contradicts entry 1"
+}
+
+test "a withdrawal that isn't current is named before anything else" {
+  var prices = six_prices()
+  expect prices.withdraw(numbered([4])[0])
+  expect failure(prices, [1, 4], contradictory)
+    == "observation 4 isn't current: at least 700 at 1500"
+}
+
+test "an empty revision changes nothing" {
+  var prices = six_prices()
+  expect prices.revise([], []).is_empty()
+  expect prices.observations() == six_prices().observations()
+  expect prices.record(3000, :exactly, 950).id == 7
+}
+
+test "a repeated entry makes two observations" {
+  var prices = six_prices()
+  expect prices.withdraw(numbered([4])[0])
+  recorded = prices.revise(numbered([1]), [entry(:exactly, 420, 500); 2])
+  expect recorded.map(seen => seen.id) == [7, 8]
+  expect prices.observations().map(seen => seen.id) == [7, 8, 6, 2, 3, 5]
+}
+
+test "a failed revision keeps the sign of a zero, though its withdrawal has the other sign" {
+  var map = RisingMap<F64, F64>.new()
+  zero = map.record(0.0, :exactly, -0.0)
+  _ = map.record(2.0, :exactly, 2.0)
+  withdrawal = Observation { ..zero, key: -0.0, value: 0.0 }
+  expect map.revise(
+    [withdrawal],
+    [Entry { key: 1.0, relation: :exactly, value: 3.0 }],
+  ) fails :opposed(0, Observation { id: 2, .. })
+  kept = map.observations()[0]
+  expect kept.key.bits() == zero.key.bits() and kept.value.bits() == zero.value.bits()
 }
