@@ -5,6 +5,14 @@ part of rising
 // What a revision is to record. It becomes an observation when it's given an id.
 pub data Entry<K, V> { key: K, relation: Relation, value: V }
 
+// What a revision does about observations that oppose its entries, and that it wasn't asked to
+// withdraw. It can fail, or withdraw them too.
+pub type OnConflict = refuse | overrule
+
+// What a revision did. `recorded` is in the order of the entries. `overruled` is in order of key
+// and then of age, and leaves out the withdrawals that were asked for.
+pub data Revision<K, V> { recorded: List<Observation<K, V>>, overruled: List<Observation<K, V>> }
+
 // Why a revision failed. Positions are in its list of entries, and count from 0.
 pub type RevisionError<K, V> =
   | not_current(withdrawal: Observation<K, V>)
@@ -28,7 +36,8 @@ pub fn RisingMap.revise(
   edit self,
   withdrawals: [Observation<K, V>],
   entries: [Entry<K, V>],
-) -> List<Observation<K, V>> fails RevisionError<K, V> {
+  on_conflict: OnConflict,
+) -> Revision<K, V> fails RevisionError<K, V> {
   require entries.all(entry => entry == entry), "a key or a value can't be NaN"
 
   if withdrawals.first_where(seen => not @has(seen)) is some(stale) { fail :not_current(stale) }
@@ -36,13 +45,15 @@ pub fn RisingMap.revise(
     fail :entries_contradict(position, earlier)
   }
 
-  if @first_opposed_without(withdrawals, entries) is some((position, opposing)) {
+  if on_conflict is :refuse
+      and @first_opposed_without(withdrawals, entries) is some((position, opposing)) {
     fail :opposed(position, opposing)
   }
 
   if entries.size > max_id - @last_id { out_of_ids(@last_id, entries.size) }
   _ = @withdraw_all(withdrawals)
-  @record_all(entries)
+  overruled = @withdraw_opponents(entries)
+  Revision { recorded: @record_all(entries), overruled }
 }
 
 // Returns the position of the first entry that contradicts an earlier one, and that of an earlier
@@ -101,6 +112,22 @@ fn RisingMap.withdraw_all(edit self, withdrawals: [Observation<K, V>]) -> List<O
   }
 
   withdrawn
+}
+
+// Withdraws whatever opposes any entry, and returns it in order of key and then of age. Each one
+// goes as soon as it's found, so that no later entry spends time on finding it again.
+fn RisingMap.withdraw_opponents(edit self, entries: [Entry<K, V>]) -> List<Observation<K, V>> {
+  var withdrawn = Tree<K, V>.empty
+  for entry in entries {
+    for seen in @opponents(entry.key, entry.relation, entry.value) {
+      _ = @withdraw(seen)
+      withdrawn = withdrawn.adding(seen)
+    }
+  }
+
+  var list = List<Observation<K, V>>()
+  withdrawn.append_to(edit list)
+  list
 }
 
 fn RisingMap.record_all(edit self, entries: [Entry<K, V>]) -> List<Observation<K, V>> {

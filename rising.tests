@@ -262,7 +262,7 @@ fn expect_refused<T: Ordered + Copy + Owned>(good: T, bad: T) {
     expect panics(() => { _ = map.opponents(key, :exactly, value) })
     expect panics(() => {
       var scratch = copy map
-      _ = scratch.revise([], [Entry { key, relation: :exactly, value }]) catch _ {}
+      _ = scratch.revise([], [Entry { key, relation: :exactly, value }], :overrule) catch _ {}
     })
   }
 
@@ -275,7 +275,7 @@ fn expect_refused<T: Ordered + Copy + Owned>(good: T, bad: T) {
   // An observation that was built by hand around a NaN just isn't current.
   for made_up in [Observation { ..seen, key: bad }, Observation { ..seen, value: bad }] {
     expect not map.has(made_up) and not map.withdraw(made_up)
-    expect map.revise([made_up], []) fails :not_current(_)
+    expect map.revise([made_up], [], :refuse) fails :not_current(_)
   }
 
   expect map.observations() == [seen]
@@ -295,6 +295,7 @@ test "a map that has used its last id can do everything but record" {
 
 test "NaN in an entry panics, even if the revision would fail before it came to that entry" {
   sim.allow_panics(1)
+  choice = each(OnConflict.all)
   stale = Observation<F64, F64> { id: 1, key: 1.0, relation: :exactly, value: 1.0 }
   withdrawals = List.filled(each(0, 1), stale)
   entries = [(1.0, 5.0), (2.0, 4.0), (3.0, 0.0 / 0.0)].map(((key, value)) => Entry {
@@ -305,26 +306,27 @@ test "NaN in an entry panics, even if the revision would fail before it came to 
 
   expect panics(() => {
     var map = RisingMap<F64, F64>.new()
-    _ = map.revise(withdrawals, entries) catch _ {}
+    _ = map.revise(withdrawals, entries, choice) catch _ {}
   })
 }
 
 test "a revision runs out of ids only if it would otherwise succeed" {
   sim.allow_panics(1)
   var prices = RisingMap { ..parcel_prices(), last_id: max_id - 2 }
+  choice = each(OnConflict.all)
   fits = Entry<Int, Int> { key: 1000, relation: :exactly, value: 600 }
   too_low = Entry { ..fits, key: 1500, value: 0 }
   expect panics(() => {
     var spent = copy prices
-    _ = spent.revise([], [fits; 3]) catch _ {}
+    _ = spent.revise([], [fits; 3], choice) catch _ {}
   })
 
-  recorded = prices.revise([], [fits; 2])
+  recorded = prices.revise([], [fits; 2], choice).recorded
   expect recorded.map(seen => seen.id) == [max_id - 1, max_id]
-  expect prices.revise(recorded, []).is_empty()
-  expect prices.revise(recorded, [fits]) fails :not_current(_)
-  expect prices.revise([], [fits, too_low]) fails :entries_contradict(1, 0)
-  expect prices.revise([], [too_low]) fails :opposed(0, _)
+  expect prices.revise(recorded, [], choice).recorded.is_empty()
+  expect prices.revise(recorded, [fits], choice) fails :not_current(_)
+  expect prices.revise([], [fits, too_low], choice) fails :entries_contradict(1, 0)
+  expect prices.revise([], [too_low], :refuse) fails :opposed(0, _)
 }
 
 fn panics(call: fn()) -> Bool {
