@@ -1,13 +1,20 @@
 // Only order matters to a map, so one of any type has to answer as a map of its items' ranks does.
 // curves.tests checks that a map of Ints is right.
 
-import rising { Observation, Relation, RisingMap }
+import rising { Entry, Observation, OnConflict, Relation, RisingMap }
 
 const item_count = 7
 
 type Pick = Int where 0 <= it < item_count
 type Picks = List<Pick> where it.size <= 12
-type Step = record(Pick, Relation, Pick) | withdraw(u8) | propose(Pick, Picks)
+type Withdrawals = List<u8> where it.size <= 2
+type Entries = List<(Pick, Relation, Pick)> where it.size <= 3
+
+type Step =
+  | record(Pick, Relation, Pick)
+  | withdraw(u8)
+  | propose(Pick, Picks)
+  | revise(Withdrawals, Entries, OnConflict)
 
 test "Moments" (steps: List<Step>) {
   ms = [-500_000_000_000_000, -1, 0, 1, 1000, 1_800_000_000_000, 500_000_000_000_000]
@@ -80,6 +87,16 @@ fn expect_same_as_ranks<T: Ordered + Copy + Owned>(items: [T], steps: [Step]) {
         seen = ever[Int(pick) % ever.size]
         expect map.withdraw(seen) == model.withdraw(ranked(items, seen))
       }
+      :revise(picks, entries, choice) => {
+        withdrawals = picks.filter_map(pick => ever.get(ever.size - 1 - pick % 4))
+        expect revised(edit map, items, withdrawals, entries, choice) == revised(
+          edit model,
+          ranks,
+          withdrawals.map(seen => ranked(items, seen)),
+          entries,
+          choice,
+        )
+      }
       :propose(target, picks) => {
         proposed = map.propose(items[target], picks.map(pick => items[pick]))
         expect proposed.map(key => rank(items, key))
@@ -98,6 +115,27 @@ fn expect_same_as_ranks<T: Ordered + Copy + Owned>(items: [T], steps: [Step]) {
         == model.bracket(ranks[at]).no_later_than
     }
   }
+}
+
+// Makes a revision, and describes how it ended by ids and positions, which don't depend on T.
+fn revised<T: Ordered + Copy + Owned>(
+  edit map: RisingMap<T, T>,
+  items: [T],
+  withdrawals: [Observation<T, T>],
+  picks: Entries,
+  choice: OnConflict,
+) -> Text {
+  entries =
+    picks.map(((key, relation, value)) => Entry { key: items[key], relation, value: items[value] })
+  revision = map.revise(withdrawals, entries, choice) catch e {
+    return match e {
+      :not_current(seen) => "{seen.id} isn't current"
+      :entries_contradict(position, earlier) => "{position} contradicts {earlier}"
+      :opposed(position, seen) => "{position} is opposed by {seen.id}"
+    }
+  }
+
+  "{revision.recorded.map(seen => seen.id)} overrule {revision.overruled.map(seen => seen.id)}"
 }
 
 fn rank<T: Ordered + Copy + Owned>(items: [T], item: T) -> Int {
