@@ -19,7 +19,7 @@ proves_our_claims() {
 # A program that claims nothing has none of our claims to prove, so no type can stop its release.
 # This one makes every call.
 cat > src/main.stet <<'END'
-import local/rising { RisingMap }
+import local/rising { Entry, RisingMap }
 
 data Version { major: Int, minor: Int, patch: Int, tags: List<Text> }
 Version is Ordered
@@ -36,6 +36,8 @@ fn use_every_call<K: Ordered + Copy + Owned, V: Ordered + Copy + Owned>(key: K, 
   _ = map.bracket(value).is_in_doubt(key)
   _ = map.propose(value, [key])
   _ = map.observations()
+  _ = map.opponents(key, :exactly, value)
+  _ = map.revise([seen], [Entry { key, relation: :exactly, value }], :overrule) catch _ {}
   _ = map.withdraw(seen)
 }
 END
