@@ -28,6 +28,13 @@ pub fn Observation.comes_before<K: Ordered, V>(self, other: Observation<K, V>) -
   @key < other.key or (@key == other.key and @id < other.id)
 }
 
+// Whether a list is in order of key and then of age, with no repeats and no NaN.
+pub spec fn is_by_key_and_age<K: Ordered, V: Ordered>(list: [Observation<K, V>]) -> Bool {
+  (every seen in list { seen.is_ordered() }) and every j in 0..list.size {
+    every i in 0..j { (list[i].key, list[i].id) < (list[j].key, list[j].id) }
+  }
+}
+
 Observation<K: Shown, V: Shown> is Shown {
   fn text(self) -> Text { "{@relation.words} {@value} at {@key}" }
 }

@@ -100,6 +100,19 @@ fn just_the_values_within_bounds_are_accepted<K: Ordered + Copy + Owned, V: Orde
   true
 }
 
+fn just_the_unopposed_are_accepted<K: Ordered + Copy + Owned, V: Ordered + Copy + Owned>(
+  edit known: RisingMap<K, V>,
+  key: K,
+  relation: Relation,
+  value: V,
+) -> Bool {
+  require key == key, value == value
+  claim result == (old known).opponents(key, relation, value).is_empty()
+
+  _ = known.record(key, relation, value) catch _ { return false }
+  true
+}
+
 proof fn bounds_never_cross_or_fall<K: Ordered + Copy + Owned, V: Ordered + Copy + Owned>(
   known: RisingMap<K, V>,
   smaller: K,
@@ -207,6 +220,7 @@ fn make_call<K: Ordered + Copy + Owned, V: Ordered + Copy + Owned>(
 ) {
   // A call that returns had no NaN anywhere in a key, a value, a target or a candidate.
   claim if call is :record(_, _, _) | :bounds(_) | :bracket(_) | :propose(_, _) { call == call }
+  claim if call is :opponents(_, _, _) { call == call }
   claim if call is :is_in_doubt(_, key) { key == key }
 
   match call {
@@ -214,6 +228,7 @@ fn make_call<K: Ordered + Copy + Owned, V: Ordered + Copy + Owned>(
     :record(key, relation, value) => _ = map.record(key, relation, value) catch _ {}
     :withdraw(seen) => _ = map.withdraw(seen)
     :has(seen) => _ = map.has(seen)
+    :opponents(key, relation, value) => _ = map.opponents(key, relation, value)
     :bounds(key) => _ = map.bounds(key)
     :bracket(target) => _ = map.bracket(target)
     :is_in_doubt(bracket, key) => _ = bracket.is_in_doubt(key)
@@ -227,6 +242,7 @@ pub type Call<K: Owned, V: Owned> =
   | record(K, Relation, V)
   | withdraw(Observation<K, V>)
   | has(Observation<K, V>)
+  | opponents(K, Relation, V)
   | bounds(K)
   | bracket(V)
   | is_in_doubt(Bracket<K>, K)
@@ -270,6 +286,7 @@ fn use_every_law<K: Ordered + Copy + Owned, V: Ordered + Copy + Owned>(inputs: I
   every_call_returns(edit map, inputs.call)
   _ = the_truth_is_never_refused(edit map, inputs.truth, seen)
   _ = just_the_values_within_bounds_are_accepted(edit map, seen.key, seen.value)
+  _ = just_the_unopposed_are_accepted(edit map, seen.key, seen.relation, seen.value)
   _ = measuring_settles_one_side(edit map, inputs.less, seen.key, seen.value)
   withdrawing_undoes_recording(edit map, seen.key, seen.relation, seen.value)
 }

@@ -4,7 +4,7 @@ pub module
 
 part revision
 
-import ./observation
+import ./observation { is_by_key_and_age }
 import ./tree { Tree }
 
 pub type Relation = observation.Relation
@@ -260,6 +260,14 @@ pub fn RisingMap.observations(self) -> List<Observation<K, V>> {
 // and then of age. There are none exactly when `record` would accept it.
 pub fn RisingMap.opponents(self, key: K, relation: Relation, value: V) -> List<Observation<K, V>> {
   require key == key and value == value, "a key or a value can't be NaN"
+
+  spec offered = Observation { id: 0, key, relation, value }
+
+  claim every seen: Observation<K, V> {
+    result.has(seen) == (@has(seen) and are_opposed(offered, seen))
+  }
+
+  claim is_by_key_and_age(result)
 
   // At most one of these finds any, since what they found would oppose each other.
   var list = List<Observation<K, V>>()

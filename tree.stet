@@ -6,7 +6,7 @@
 // Nothing here is `pub`, since a user's release would have to prove the `proved require`s of a
 // `pub` function again for its own types, and for some types it can't.
 
-import ./observation { Observation }
+import ./observation { Observation, is_by_key_and_age }
 
 // The largest Size. A tree is no taller than its count, so its height fits in a Size too.
 const max_count = 1 << 56
@@ -258,7 +258,19 @@ internal fn Tree.append_to(self, edit list: List<Observation<K, V>>) {
 
 // Pushes, in order, a copy of each floor at `key` or a smaller key whose value is above `limit`.
 internal fn Tree.append_floors_above(self, key: K, limit: V, edit list: List<Observation<K, V>>) {
+  proved require key == key, limit == limit
+  claim every seen: Observation<K, V> {
+    list.has(seen) == ((old list).has(seen) or (@holds(seen) and is_floor_above(seen, key, limit)))
+  }
+
+  claim if is_by_key_and_age(old list) and every seen: Observation<K, V> {
+    if @holds(seen) and is_floor_above(seen, key, limit) { comes_after_all(seen, old list) }
+  } {
+    is_by_key_and_age(list)
+  }
+
   :branch(node) = self else return
+  proof summaries_are_exact(self)
   if not is_above(node.highest_floor, limit) { return }
   node.left.append_floors_above(key, limit, edit list)
   if node.observation.key > key { return }
@@ -268,7 +280,20 @@ internal fn Tree.append_floors_above(self, key: K, limit: V, edit list: List<Obs
 
 // Pushes, in order, a copy of each ceiling at `key` or a larger key whose value is below `limit`.
 internal fn Tree.append_ceilings_below(self, key: K, limit: V, edit list: List<Observation<K, V>>) {
+  proved require key == key, limit == limit
+  claim every seen: Observation<K, V> {
+    list.has(seen)
+      == ((old list).has(seen) or (@holds(seen) and is_ceiling_below(seen, key, limit)))
+  }
+
+  claim if is_by_key_and_age(old list) and every seen: Observation<K, V> {
+    if @holds(seen) and is_ceiling_below(seen, key, limit) { comes_after_all(seen, old list) }
+  } {
+    is_by_key_and_age(list)
+  }
+
   :branch(node) = self else return
+  proof summaries_are_exact(self)
   if not is_below(node.lowest_ceiling, limit, or_equal: false) { return }
   if node.observation.key >= key {
     node.left.append_ceilings_below(key, limit, edit list)
@@ -278,6 +303,27 @@ internal fn Tree.append_ceilings_below(self, key: K, limit: V, edit list: List<O
   }
 
   node.right.append_ceilings_below(key, limit, edit list)
+}
+
+spec fn is_floor_above<K: Ordered, V: Ordered>(seen: Observation<K, V>, key: K, limit: V) -> Bool {
+  seen.is_floor() and seen.key <= key and seen.value > limit
+}
+
+spec fn is_ceiling_below<K: Ordered, V: Ordered>(
+  seen: Observation<K, V>,
+  key: K,
+  limit: V,
+) -> Bool {
+  seen.is_ceiling() and seen.key >= key and seen.value < limit
+}
+
+spec fn comes_after_all<K: Ordered, V: Ordered>(
+  seen: Observation<K, V>,
+  list: [Observation<K, V>],
+) -> Bool {
+  every earlier: Observation<K, V> {
+    if list.has(earlier) { earlier.comes_before(seen) }
+  }
 }
 
 fn Tree.height(self) -> Size {
