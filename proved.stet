@@ -5,7 +5,7 @@
 
 part curves
 
-import ./rising { Bounds, Bracket, Observation, Relation, RisingMap }
+import ./rising { Bounds, Bracket, Entry, Observation, OnConflict, Relation, RisingMap }
 
 // The real values, at whichever keys exist.
 pub type Truth<K: Owned, V: Owned> = List<Point<K, V>>
@@ -201,9 +201,9 @@ proof fn nan_is_never_current<K: Ordered + Copy + Owned, V: Ordered + Copy + Own
   claim if known.has(seen) { seen == seen }
 }
 
-// Every call returns, whatever the map holds, unless it's given NaN, and `has` and `withdraw`
-// return even then. The claims are here, and not on each call, so that they also rule out a
-// `require` that turns a valid argument away.
+// Every call returns, whatever the map holds, unless it's given NaN, and even then if that's in an
+// observation to look for or withdraw. The claims are here, and not on each call, so that they also
+// rule out a `require` that turns a valid argument away.
 fn every_call_returns<K: Ordered + Copy + Owned, V: Ordered + Copy + Owned>(
   edit map: RisingMap<K, V>,
   call: Call<K, V>,
@@ -211,7 +211,13 @@ fn every_call_returns<K: Ordered + Copy + Owned, V: Ordered + Copy + Owned>(
   claim never panics except [rising.out_of_ids, "deep recursion"]
   claim terminates
 
-  if call == call or call is :has(_) | :withdraw(_) { make_call(edit map, call) }
+  is_valid = match call {
+    :has(_) | :withdraw(_) => true
+    :revise(_, entries, _) => entries.all(entry => entry == entry)
+    else => call == call
+  }
+
+  if is_valid { make_call(edit map, call) }
 }
 
 fn make_call<K: Ordered + Copy + Owned, V: Ordered + Copy + Owned>(
@@ -221,6 +227,7 @@ fn make_call<K: Ordered + Copy + Owned, V: Ordered + Copy + Owned>(
   // A call that returns had no NaN anywhere in a key, a value, a target or a candidate.
   claim if call is :record(_, _, _) | :bounds(_) | :bracket(_) | :propose(_, _) { call == call }
   claim if call is :opponents(_, _, _) { call == call }
+  claim if call is :revise(_, entries, _) { entries == entries }
   claim if call is :is_in_doubt(_, key) { key == key }
 
   match call {
@@ -229,6 +236,8 @@ fn make_call<K: Ordered + Copy + Owned, V: Ordered + Copy + Owned>(
     :withdraw(seen) => _ = map.withdraw(seen)
     :has(seen) => _ = map.has(seen)
     :opponents(key, relation, value) => _ = map.opponents(key, relation, value)
+    // allow(slow-guard): It's here to be proved to refuse NaN, so it has to be given some.
+    :revise(withdrawals, entries, choice) => _ = map.revise(withdrawals, entries, choice) catch _ {}
     :bounds(key) => _ = map.bounds(key)
     :bracket(target) => _ = map.bracket(target)
     :is_in_doubt(bracket, key) => _ = bracket.is_in_doubt(key)
@@ -243,6 +252,7 @@ pub type Call<K: Owned, V: Owned> =
   | withdraw(Observation<K, V>)
   | has(Observation<K, V>)
   | opponents(K, Relation, V)
+  | revise(List<Observation<K, V>>, List<Entry<K, V>>, OnConflict)
   | bounds(K)
   | bracket(V)
   | is_in_doubt(Bracket<K>, K)

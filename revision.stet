@@ -40,6 +40,65 @@ pub fn RisingMap.revise(
 ) -> Revision<K, V> fails RevisionError<K, V> {
   require entries.all(entry => entry == entry), "a key or a value can't be NaN"
 
+  spec before = old self
+  spec are_all_current = every seen in withdrawals { before.has(seen) }
+
+  // A failure leaves the same observations, and uses no ids.
+  claim if fails {
+    every seen: Observation<K, V> { @has(seen) == before.has(seen) }
+  }
+
+  claim if fails { @size == before.size and @last_id == before.last_id }
+
+  // Each reason is given only if it's true, and if those above it aren't.
+  claim if fails :not_current(named) {
+    any at in 0..withdrawals.size {
+      identical(withdrawals[at], named)
+        and not before.has(named)
+        and every i in 0..at { before.has(withdrawals[i]) }
+    }
+  }
+
+  claim if fails :entries_contradict(position, earlier) {
+    are_all_current and is_first_contradiction(entries, position, earlier)
+  }
+
+  claim if fails :opposed(position, opposing) {
+    are_all_current
+      and agree(entries, entries.size)
+      and on_conflict == :refuse
+      and before.is_first_opposed(withdrawals, entries, position, opposing)
+  }
+
+  // It succeeds only if none is true.
+  claim if succeeds { are_all_current and agree(entries, entries.size) }
+  claim if succeeds and on_conflict == :refuse { result.overruled.is_empty() }
+
+  // Just the opponents that would have stayed are overruled, and each is listed once.
+  claim if succeeds {
+    every seen: Observation<K, V> {
+      result.overruled.has(seen)
+        == (before.keeps(seen, withdrawals) and opposes_any(seen, entries, entries.size))
+    }
+  }
+
+  claim if succeeds { is_by_key_and_age(result.overruled) }
+
+  // Every entry is recorded, and nothing else comes or goes.
+  claim if succeeds {
+    are_numbered(result.recorded, entries, before.last_id)
+      and result.recorded.size == entries.size
+      and @last_id == before.last_id + entries.size
+  }
+
+  claim if succeeds {
+    every seen: Observation<K, V> {
+      @has(seen)
+        == (result.recorded.has(seen)
+          or (before.keeps(seen, withdrawals) and not result.overruled.has(seen)))
+    }
+  }
+
   if withdrawals.first_where(seen => not @has(seen)) is some(stale) { fail :not_current(stale) }
   if first_contradiction(entries) is some((position, earlier)) {
     fail :entries_contradict(position, earlier)
@@ -61,9 +120,21 @@ pub fn RisingMap.revise(
 fn first_contradiction<K: Ordered + Copy + Owned, V: Ordered + Copy + Owned>(
   entries: [Entry<K, V>],
 ) -> (Int, Int)? {
+  proved require every entry in entries { entry == entry }
+  claim if result is none { agree(entries, entries.size) }
+  claim if result is some((position, named)) { is_first_contradiction(entries, position, named) }
+
   // A new map numbers its observations from 1, so each id is one more than its entry's position.
   var earlier = RisingMap<K, V>.new()
   for position, entry in entries {
+    invariant earlier.last_id == position and agree(entries, position)
+    invariant every i in 0..position { earlier.has(entries[i].with_id(i + 1)) }
+    invariant every seen: Observation<K, V> {
+      if earlier.has(seen) {
+        1 <= seen.id <= position and seen == entries[seen.id - 1].with_id(seen.id)
+      }
+    }
+
     _ = earlier.record(entry.key, entry.relation, entry.value) catch e {
       return (position, e.opposing.id - 1)
     }
@@ -82,19 +153,46 @@ fn RisingMap.first_opposed_without(
   withdrawals: [Observation<K, V>],
   entries: [Entry<K, V>],
 ) -> (Int, Observation<K, V>)? {
-  withdrawn = @withdraw_all(withdrawals)
-  found = @first_opposed(entries)
-  for seen in withdrawn {
-    @tree = replace(edit @tree, :empty).adding(seen)
-    @size += 1
+  spec before = old self
+
+  proved require every entry in entries { entry == entry }
+  claim every seen: Observation<K, V> { @has(seen) == before.has(seen) }
+  claim @size == before.size and @last_id == before.last_id
+  claim if result is none { before.admits(withdrawals, entries, entries.size) }
+  claim if result is some((position, opposing)) {
+    before.is_first_opposed(withdrawals, entries, position, opposing)
   }
 
+  withdrawn = @withdraw_all(withdrawals)
+  found = @first_opposed(entries)
+  var restored = replace(edit @tree, :empty)
+  spec rest = restored
+  for at, seen in withdrawn {
+    invariant restored.count() == rest.count() + at
+    invariant every other: Observation<K, V> {
+      restored.holds(other) == (rest.holds(other) or withdrawn[..at].has(other))
+    }
+
+    restored = restored.adding(seen)
+  }
+
+  @tree = restored
+  @size += withdrawn.size
   found
 }
 
 fn RisingMap.first_opposed(self, entries: [Entry<K, V>]) -> (Int, Observation<K, V>)? {
+  proved require every entry in entries { entry == entry }
+  claim if result is none { @admits([], entries, entries.size) }
+  claim if result is some((position, opposing)) {
+    @is_first_opposed([], entries, position, opposing)
+  }
+
   for position, entry in entries {
-    if @opponent_of(entry.numbered(0)) is some(opposing) { return (position, opposing) }
+    invariant @admits([], entries, position)
+
+    offered = Observation { id: 0, key: entry.key, relation: entry.relation, value: entry.value }
+    if @opponent_of(offered) is some(opposing) { return (position, opposing) }
   }
 
   none
@@ -103,8 +201,31 @@ fn RisingMap.first_opposed(self, entries: [Entry<K, V>]) -> (Int, Observation<K,
 // Returns what it withdrew, once each. Those are the map's own observations and not the caller's
 // equal ones, which may have -0.0 for 0.0.
 fn RisingMap.withdraw_all(edit self, withdrawals: [Observation<K, V>]) -> List<Observation<K, V>> {
+  spec before = old self
+
+  claim every seen: Observation<K, V> { @has(seen) == before.keeps(seen, withdrawals) }
+  claim every seen: Observation<K, V> { result.has(seen) == (before.has(seen) and not @has(seen)) }
+  claim every seen in result { before.has(seen) }
+  claim every j in 0..result.size {
+    every i in 0..j { result[i].id != result[j].id }
+  }
+
+  claim @size + result.size == before.size and @last_id == before.last_id
+
   var withdrawn = List<Observation<K, V>>()
-  for withdrawal in withdrawals {
+  for at, withdrawal in withdrawals {
+    invariant every seen: Observation<K, V> { @has(seen) == before.keeps(seen, withdrawals[..at]) }
+    invariant every seen: Observation<K, V> {
+      withdrawn.has(seen) == (before.has(seen) and not @has(seen))
+    }
+
+    invariant every seen in withdrawn { before.has(seen) and not @has(seen) }
+    invariant every j in 0..withdrawn.size {
+      every i in 0..j { withdrawn[i].id != withdrawn[j].id }
+    }
+
+    invariant @size + withdrawn.size == before.size and @last_id == before.last_id
+
     if @tree.find(withdrawal) is some(seen) {
       withdrawn.push(seen)
       _ = @withdraw(withdrawal)
@@ -117,11 +238,40 @@ fn RisingMap.withdraw_all(edit self, withdrawals: [Observation<K, V>]) -> List<O
 // Withdraws whatever opposes any entry, and returns it in order of key and then of age. Each one
 // goes as soon as it's found, so that no later entry spends time on finding it again.
 fn RisingMap.withdraw_opponents(edit self, entries: [Entry<K, V>]) -> List<Observation<K, V>> {
+  spec before = old self
+
+  proved require every entry in entries { entry == entry }
+  claim every seen: Observation<K, V> {
+    @has(seen) == (before.has(seen) and not opposes_any(seen, entries, entries.size))
+  }
+
+  claim every seen: Observation<K, V> { result.has(seen) == (before.has(seen) and not @has(seen)) }
+  claim is_by_key_and_age(result) and @last_id == before.last_id
+
   var withdrawn = Tree<K, V>.empty
-  for entry in entries {
-    for seen in @opponents(entry.key, entry.relation, entry.value) {
-      _ = @withdraw(seen)
-      withdrawn = withdrawn.adding(seen)
+  for at, entry in entries {
+    invariant every seen: Observation<K, V> {
+      @has(seen) == (before.has(seen) and not opposes_any(seen, entries, at))
+    }
+
+    invariant every seen: Observation<K, V> {
+      withdrawn.holds(seen) == (before.has(seen) and not @has(seen))
+    }
+
+    invariant @size + withdrawn.count() == before.size and @last_id == before.last_id
+
+    spec start = self
+    opponents = @opponents(entry.key, entry.relation, entry.value)
+    for i, opposing in opponents {
+      invariant every seen: Observation<K, V> { @has(seen) == start.keeps(seen, opponents[..i]) }
+      invariant every seen: Observation<K, V> {
+        withdrawn.holds(seen) == (before.has(seen) and not @has(seen))
+      }
+
+      invariant @size + withdrawn.count() == before.size and @last_id == before.last_id
+
+      _ = @withdraw(opposing)
+      withdrawn = withdrawn.adding(opposing)
     }
   }
 
@@ -131,8 +281,25 @@ fn RisingMap.withdraw_opponents(edit self, entries: [Entry<K, V>]) -> List<Obser
 }
 
 fn RisingMap.record_all(edit self, entries: [Entry<K, V>]) -> List<Observation<K, V>> {
+  spec before = old self
+
+  proved require every entry in entries { entry == entry }
+  proved require agree(entries, entries.size), @admits([], entries, entries.size)
+  proved require @last_id + entries.size <= max_id
+  claim are_numbered(result, entries, before.last_id)
+    and result.size == entries.size
+    and @last_id == before.last_id + entries.size
+  claim every seen: Observation<K, V> { @has(seen) == (before.has(seen) or result.has(seen)) }
+
   var recorded = List<Observation<K, V>>()
-  for entry in entries {
+  for at, entry in entries {
+    invariant are_numbered(recorded, entries, before.last_id)
+      and recorded.size == at
+      and @last_id == before.last_id + at
+    invariant every seen: Observation<K, V> {
+      @has(seen) == (before.has(seen) or recorded.has(seen))
+    }
+
     added = @record(entry.key, entry.relation, entry.value) catch _ {
       panic("nothing is left to oppose an entry")
     }
@@ -143,6 +310,103 @@ fn RisingMap.record_all(edit self, entries: [Entry<K, V>]) -> List<Observation<K
   recorded
 }
 
-fn Entry.numbered<K: Copy, V: Copy>(self, id: Int) -> Observation<K, V> {
+// The claims above are written in these terms, which are never compiled.
+
+pub spec fn Entry.with_id<K: Copy, V: Copy>(self, id: Int) -> Observation<K, V> {
   Observation { id, key: @key, relation: @relation, value: @value }
+}
+
+// Whether an observation is current, and isn't one of the withdrawals.
+pub spec fn RisingMap.keeps(
+  self,
+  seen: Observation<K, V>,
+  withdrawals: [Observation<K, V>],
+) -> Bool {
+  @has(seen) and not withdrawals.has(seen)
+}
+
+// Whether an observation opposes any of the first `count` entries.
+pub spec fn opposes_any<K: Ordered + Copy + Owned, V: Ordered + Copy + Owned>(
+  seen: Observation<K, V>,
+  entries: [Entry<K, V>],
+  count: Int,
+) -> Bool {
+  any i in 0..entries.size { i < count and are_opposed(entries[i].with_id(0), seen) }
+}
+
+// Whether no two of the first `count` entries contradict each other.
+pub spec fn agree<K: Ordered + Copy + Owned, V: Ordered + Copy + Owned>(
+  entries: [Entry<K, V>],
+  count: Int,
+) -> Bool {
+  every j in 0..entries.size {
+    every i in 0..j {
+      if j < count {
+        not are_opposed(entries[j].with_id(0), entries[i].with_id(0))
+      }
+    }
+  }
+}
+
+// Whether nothing that the map keeps opposes any of the first `count` entries.
+pub spec fn RisingMap.admits(
+  self,
+  withdrawals: [Observation<K, V>],
+  entries: [Entry<K, V>],
+  count: Int,
+) -> Bool {
+  every seen: Observation<K, V> {
+    if @keeps(seen, withdrawals) { not opposes_any(seen, entries, count) }
+  }
+}
+
+// Whether `seen` opposes `offered` more strongly than `named` does.
+pub spec fn is_stronger<K: Ordered, V: Ordered>(
+  seen: Observation<K, V>,
+  named: Observation<K, V>,
+  offered: Observation<K, V>,
+) -> Bool {
+  (force_a_fall(seen, offered) and seen.value > named.value)
+    or (force_a_fall(offered, seen) and seen.value < named.value)
+}
+
+pub spec fn is_first_contradiction<K: Ordered + Copy + Owned, V: Ordered + Copy + Owned>(
+  entries: [Entry<K, V>],
+  position: Int,
+  earlier: Int,
+) -> Bool {
+  if not (0 <= earlier < position < entries.size) { return false }
+  offered = entries[position].with_id(0)
+  named = entries[earlier].with_id(0)
+  agree(entries, position)
+    and are_opposed(offered, named)
+    and every i in 0..position { not is_stronger(entries[i].with_id(0), named, offered) }
+}
+
+pub spec fn RisingMap.is_first_opposed(
+  self,
+  withdrawals: [Observation<K, V>],
+  entries: [Entry<K, V>],
+  position: Int,
+  named: Observation<K, V>,
+) -> Bool {
+  if not (0 <= position < entries.size) { return false }
+  offered = entries[position].with_id(0)
+  @admits(withdrawals, entries, position)
+    and @keeps(named, withdrawals)
+    and are_opposed(offered, named)
+    and every seen: Observation<K, V> {
+      if @keeps(seen, withdrawals) { not is_stronger(seen, named, offered) }
+    }
+}
+
+// Whether each observation is the entry at its position, with ids that count on from `last_id`.
+pub spec fn are_numbered<K: Ordered + Copy + Owned, V: Ordered + Copy + Owned>(
+  recorded: [Observation<K, V>],
+  entries: [Entry<K, V>],
+  last_id: Int,
+) -> Bool {
+  recorded.size <= entries.size and every i in 0..recorded.size {
+    recorded[i].id == last_id + 1 + i and recorded[i] == entries[i].with_id(recorded[i].id)
+  }
 }

@@ -48,6 +48,12 @@ pub type RisingMap<K: Ordered + Copy + Owned, V: Ordered + Copy + Owned> {
   claim every seen: Observation<K, V> {
     if @tree.holds(seen) { seen.id <= @last_id }
   }
+  // No two share an id.
+  claim every a: Observation<K, V> {
+    every b: Observation<K, V> {
+      if @tree.holds(a) and @tree.holds(b) and a.id == b.id { a == b }
+    }
+  }
   claim @size == @tree.count()
   claim @size <= @last_id
   // No two current observations contradict each other.
@@ -126,7 +132,7 @@ internal fn out_of_ids(last_id: Size, needed: Size) -> never {
 pub fn RisingMap.withdraw(edit self, withdrawn: Observation<K, V>) -> Bool {
   claim result == (old self).has(withdrawn)
   claim every seen: Observation<K, V> { @has(seen) == ((old self).has(seen) and seen != withdrawn) }
-  claim @last_id == old @last_id
+  claim @last_id == old @last_id and @size == old @size - Int(result)
 
   if not @has(withdrawn) { return false }
   @tree = replace(edit @tree, :empty).removing(withdrawn)
@@ -279,6 +285,18 @@ pub fn RisingMap.opponents(self, key: K, relation: Relation, value: V) -> List<O
 // Returns an observation that sets a bound which `added` breaks, if it breaks one.
 fn RisingMap.opponent_of(self, added: Observation<K, V>) -> Observation<K, V>? {
   proved require added.is_ordered()
+  claim if result is some(named) { @has(named) and are_opposed(added, named) }
+  claim every seen: Observation<K, V> {
+    if @has(seen) and force_a_fall(seen, added) {
+      result is some(named) and seen.value <= named.value
+    }
+  }
+
+  claim every seen: Observation<K, V> {
+    if @has(seen) and force_a_fall(added, seen) {
+      result is some(named) and seen.value >= named.value
+    }
+  }
 
   if added.is_ceiling() and @tree.lower_bound(added.key) is some(lower) and added.value < lower {
     return @tree.first_floor(lower)

@@ -114,6 +114,9 @@ internal fn Tree.has(self, sought: Observation<K, V>) -> Bool {
 
 // Returns the tree's own observation that equals `sought`.
 internal fn Tree.find(self, sought: Observation<K, V>) -> Observation<K, V>? {
+  claim (result is not none) == @holds(sought)
+  claim if result is some(found) { found == sought and @holds(found) }
+
   :branch(node) = self else return none
   if sought == node.observation { return node.observation }
   if sought.comes_before(node.observation) {
