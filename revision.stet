@@ -48,7 +48,9 @@ pub fn RisingMap.revise(
     every seen: Observation<K, V> { @has(seen) == before.has(seen) }
   }
 
-  claim if fails { @size == before.size and @last_id == before.last_id }
+  claim if fails {
+    @is_part_of(before) and @size == before.size and @last_id == before.last_id
+  }
 
   // Each reason is given only if it's true, and if those above it aren't.
   claim if fails :not_current(named) {
@@ -157,7 +159,7 @@ fn RisingMap.first_opposed_without(
 
   proved require every entry in entries { entry == entry }
   claim every seen: Observation<K, V> { @has(seen) == before.has(seen) }
-  claim @size == before.size and @last_id == before.last_id
+  claim @is_part_of(before) and @size == before.size and @last_id == before.last_id
   claim if result is none { before.admits(withdrawals, entries, entries.size) }
   claim if result is some((position, opposing)) {
     before.is_first_opposed(withdrawals, entries, position, opposing)
@@ -171,6 +173,10 @@ fn RisingMap.first_opposed_without(
     invariant restored.count() == rest.count() + at
     invariant every other: Observation<K, V> {
       restored.holds(other) == (rest.holds(other) or withdrawn[..at].has(other))
+    }
+
+    invariant every other: Observation<K, V> {
+      if restored.stores(other) { before.tree.stores(other) }
     }
 
     restored = restored.adding(seen)
@@ -205,7 +211,7 @@ fn RisingMap.withdraw_all(edit self, withdrawals: [Observation<K, V>]) -> List<O
 
   claim every seen: Observation<K, V> { @has(seen) == before.keeps(seen, withdrawals) }
   claim every seen: Observation<K, V> { result.has(seen) == (before.has(seen) and not @has(seen)) }
-  claim every seen in result { before.has(seen) }
+  claim @is_part_of(before) and every seen in result { before.tree.stores(seen) }
   claim every j in 0..result.size {
     every i in 0..j { result[i].id != result[j].id }
   }
@@ -219,7 +225,8 @@ fn RisingMap.withdraw_all(edit self, withdrawals: [Observation<K, V>]) -> List<O
       withdrawn.has(seen) == (before.has(seen) and not @has(seen))
     }
 
-    invariant every seen in withdrawn { before.has(seen) and not @has(seen) }
+    invariant @is_part_of(before)
+    invariant every seen in withdrawn { before.tree.stores(seen) and not @has(seen) }
     invariant every j in 0..withdrawn.size {
       every i in 0..j { withdrawn[i].id != withdrawn[j].id }
     }

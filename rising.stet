@@ -132,6 +132,7 @@ internal fn out_of_ids(last_id: Size, needed: Size) -> never {
 pub fn RisingMap.withdraw(edit self, withdrawn: Observation<K, V>) -> Bool {
   claim result == (old self).has(withdrawn)
   claim every seen: Observation<K, V> { @has(seen) == ((old self).has(seen) and seen != withdrawn) }
+  claim @is_part_of(old self)
   claim @last_id == old @last_id and @size == old @size - Int(result)
 
   if not @has(withdrawn) { return false }
@@ -319,6 +320,13 @@ pub spec fn holds_up<K: Ordered, V>(seen: Observation<K, V>, key: K) -> Bool {
 // Whether an observation shows that the value at `key` is at most its own.
 pub spec fn holds_down<K: Ordered, V>(seen: Observation<K, V>, key: K) -> Bool {
   seen.relation != :at_least and seen.key >= key
+}
+
+// Whether each current observation was in an earlier map too, down to the sign of a zero.
+pub spec fn RisingMap.is_part_of(self, earlier: RisingMap<K, V>) -> Bool {
+  every seen: Observation<K, V> {
+    if @tree.stores(seen) { earlier.tree.stores(seen) }
+  }
 }
 
 // Whether both could only be true if the value fell on the way from the first to the second.

@@ -39,6 +39,15 @@ internal spec fn Tree.holds(self, seen: Observation<K, V>) -> Bool {
     and (node.left.holds(seen) or node.observation == seen or node.right.holds(seen))
 }
 
+// Like `holds`, but it tells apart observations that are only equal, as those with 0.0 and -0.0
+// are.
+internal spec fn Tree.stores(self, seen: Observation<K, V>) -> Bool {
+  claim if result { @holds(seen) }
+
+  self is :branch(node)
+    and (node.left.stores(seen) or identical(node.observation, seen) or node.right.stores(seen))
+}
+
 internal spec fn Tree.count(self) -> Int {
   claim result >= @height()
 
@@ -87,6 +96,10 @@ internal fn Tree.adding(take self, take added: Observation<K, V>) -> Tree<K, V> 
     result.holds(seen) == ((old self).holds(seen) or seen == old added)
   }
 
+  claim every seen: Observation<K, V> {
+    if result.stores(seen) { (old self).stores(seen) or identical(seen, old added) }
+  }
+
   claim result.count() == (old self).count() + 1
   claim 0 <= result.height() - (old self).height() <= 1
 
@@ -115,7 +128,7 @@ internal fn Tree.has(self, sought: Observation<K, V>) -> Bool {
 // Returns the tree's own observation that equals `sought`.
 internal fn Tree.find(self, sought: Observation<K, V>) -> Observation<K, V>? {
   claim (result is not none) == @holds(sought)
-  claim if result is some(found) { found == sought and @holds(found) }
+  claim if result is some(found) { found == sought and @stores(found) }
 
   :branch(node) = self else return none
   if sought == node.observation { return node.observation }
@@ -131,6 +144,10 @@ internal fn Tree.removing(take self, removed: Observation<K, V>) -> Tree<K, V> {
   proved require @count() <= max_count
   claim every seen: Observation<K, V> {
     result.holds(seen) == ((old self).holds(seen) and seen != removed)
+  }
+
+  claim every seen: Observation<K, V> {
+    if result.stores(seen) { (old self).stores(seen) }
   }
 
   claim result.count() == (old self).count() - Int((old self).holds(removed))
@@ -160,7 +177,11 @@ fn Tree.split_first(take self) -> (Observation<K, V>, Tree<K, V>) {
     if result.1.holds(seen) { result.0.comes_before(seen) }
   }
 
-  claim (old self).holds(result.0)
+  claim every seen: Observation<K, V> {
+    if result.1.stores(seen) { (old self).stores(seen) }
+  }
+
+  claim (old self).holds(result.0) and (old self).stores(result.0)
   claim result.1.count() == (old self).count() - 1
   claim 0 <= (old self).height() - result.1.height() <= 1
 
@@ -356,6 +377,12 @@ fn balanced<K: Ordered + Copy + Owned, V: Ordered + Copy + Owned>(
     result.holds(seen) == ((old left).holds(seen) or seen == old middle or (old right).holds(seen))
   }
 
+  claim every seen: Observation<K, V> {
+    if result.stores(seen) {
+      (old left).stores(seen) or identical(seen, old middle) or (old right).stores(seen)
+    }
+  }
+
   claim result.count() == (old left).count() + 1 + (old right).count()
   claim result.height() == taller + 1 or (gap == 2 and result.height() == taller)
 
@@ -396,6 +423,12 @@ fn joined<K: Ordered + Copy + Owned, V: Ordered + Copy + Owned>(
   claim every seen: Observation<K, V> {
     result.holds(seen)
       == ((old left).holds(seen) or seen == old observation or (old right).holds(seen))
+  }
+
+  claim every seen: Observation<K, V> {
+    if result.stores(seen) {
+      (old left).stores(seen) or identical(seen, old observation) or (old right).stores(seen)
+    }
   }
 
   claim result.count() == (old left).count() + 1 + (old right).count()
