@@ -34,14 +34,19 @@ spec fn describes<K: Ordered + Copy + Owned, V: Ordered + Copy + Owned>(
   known: RisingMap<K, V>,
   truth: Truth<K, V>,
 ) -> Bool {
-  (every a in truth {
+  never_falls(truth) and every seen: Observation<K, V> {
+    if known.has(seen) { is_true(seen, truth) }
+  }
+}
+
+spec fn never_falls<K: Ordered + Copy + Owned, V: Ordered + Copy + Owned>(
+  truth: Truth<K, V>,
+) -> Bool {
+  every a in truth {
     a == a and every b in truth {
       if a.key <= b.key { a.value <= b.value }
     }
-  })
-    and every seen: Observation<K, V> {
-      if known.has(seen) { is_true(seen, truth) }
-    }
+  }
 }
 
 spec fn allows<V: Ordered + Copy + Owned>(bounds: Bounds<V>, value: V) -> Bool {
@@ -86,6 +91,24 @@ fn the_truth_is_never_refused<K: Ordered + Copy + Owned, V: Ordered + Copy + Own
 
   added = known.record(seen.key, seen.relation, seen.value) catch _ { return none }
   added.id
+}
+
+// However wrong the map was, true entries get in, and no true observation is lost to them.
+fn the_truth_is_never_overruled<K: Ordered + Copy + Owned, V: Ordered + Copy + Owned>(
+  edit known: RisingMap<K, V>,
+  truth: Truth<K, V>,
+  entries: [Entry<K, V>],
+) -> Bool {
+  spec are_true = never_falls(truth) and every entry in entries { is_true(entry.with_id(0), truth) }
+
+  claim if are_true { result }
+  claim every seen: Observation<K, V> {
+    if are_true and (old known).has(seen) and is_true(seen, truth) { known.has(seen) }
+  }
+
+  // allow(slow-guard): This is never run.
+  _ = known.revise([], entries, :overrule) catch _ { return false }
+  true
 }
 
 fn just_the_values_within_bounds_are_accepted<K: Ordered + Copy + Owned, V: Ordered + Copy + Owned>(
@@ -266,6 +289,7 @@ pub data Inputs<K: Ordered + Copy + Owned, V: Ordered + Copy + Owned> {
   map: RisingMap<K, V>,
   truth: Truth<K, V>,
   seen: Observation<K, V>,
+  entries: List<Entry<K, V>>,
   less: V,
   call: Call<K, V>,
 }
@@ -295,6 +319,7 @@ fn use_every_law<K: Ordered + Copy + Owned, V: Ordered + Copy + Owned>(inputs: I
   seen = inputs.seen
   every_call_returns(edit map, inputs.call)
   _ = the_truth_is_never_refused(edit map, inputs.truth, seen)
+  _ = the_truth_is_never_overruled(edit map, inputs.truth, inputs.entries)
   _ = just_the_values_within_bounds_are_accepted(edit map, seen.key, seen.value)
   _ = just_the_unopposed_are_accepted(edit map, seen.key, seen.relation, seen.value)
   _ = measuring_settles_one_side(edit map, inputs.less, seen.key, seen.value)
