@@ -50,7 +50,7 @@ An observation is a plain value, and doesn't know which map it came from. So it 
 
 Keys and values can be of any type that has `<` and owns its data, such as numbers, Moments, Texts or tuples. NaN has no place in the order, so giving one to `record`, `opponents`, `bounds`, `bracket`, `propose` or `is_in_doubt`, or in an entry to `revise`, panics, even inside a tuple. Check floats from outside first. A function that records in maps of different types can pass on the `Contradiction` or `RevisionError` of only one of them, and has to catch the others. Stet won't print a whole `Bounds`, `Bracket` or `Revision` that holds a Text or a list, so print its fields.
 
-`propose` sorts its candidates, `observations` copies everything, and `opponents` and `revise` take logarithmic time for each entry, withdrawal and observation returned. The other calls take time logarithmic in the number of observations. With a million Int observations, those took 0.2 to 0.8 microseconds for keys in order, and 2 to 4 for shuffled keys (test/million.stet). A small revision took under 3 microseconds, and overruling the whole million took a second (test/big_revisions.stet). Values are copied at each level of the tree, so a very long one slows the calls around it. One Text of a megabyte, as the highest value, took `record` from 1 microsecond to 300.
+`propose` sorts its candidates, `observations` copies everything, and `opponents` and `revise` take logarithmic time for each entry, withdrawal and observation returned. The other calls take time logarithmic in the number of observations. With a million Int observations, those took 0.2 to 0.8 microseconds for keys in order, and 2 to 4 for shuffled keys (test/million.stet). A small revision took up to 3 microseconds, and overruling the whole million took 1 to 2 seconds (test/big_revisions.stet). Values are copied at each level of the tree, so a very long one slows the calls around it. One Text of a megabyte, as the highest value, took `record` from 1 microsecond to 300.
 
 ## Correcting a map
 When prices change, the new ones contradict the old. `opponents` shows all that's in the way, and `revise` makes the whole correction or none of it.

@@ -106,7 +106,6 @@ fn the_truth_is_never_overruled<K: Ordered + Copy + Owned, V: Ordered + Copy + O
     if are_true and (old known).has(seen) and is_true(seen, truth) { known.has(seen) }
   }
 
-  // allow(slow-guard): This is never run.
   _ = known.revise([], entries, :overrule) catch _ { return false }
   true
 }
@@ -259,7 +258,6 @@ fn make_call<K: Ordered + Copy + Owned, V: Ordered + Copy + Owned>(
     :withdraw(seen) => _ = map.withdraw(seen)
     :has(seen) => _ = map.has(seen)
     :opponents(key, relation, value) => _ = map.opponents(key, relation, value)
-    // allow(slow-guard): It's here to be proved to refuse NaN, so it has to be given some.
     :revise(withdrawals, entries, choice) => _ = map.revise(withdrawals, entries, choice) catch _ {}
     :bounds(key) => _ = map.bounds(key)
     :bracket(target) => _ = map.bracket(target)

@@ -32,6 +32,7 @@ RevisionError<K: Shown, V: Shown> is Shown {
 
 // Makes the withdrawals, and records the entries under consecutive ids. If it can't do all of that,
 // it changes nothing, and fails with the first case of RevisionError that applies.
+// allow(slow-guard): It goes through the entries anyway, so looking for NaN adds little.
 pub fn RisingMap.revise(
   edit self,
   withdrawals: [Observation<K, V>],
@@ -277,6 +278,10 @@ fn RisingMap.withdraw_opponents(edit self, entries: [Entry<K, V>]) -> List<Obser
 
       invariant @size + withdrawn.count() == before.size and @last_id == before.last_id
 
+      // Without these steps, an importer's proof gets stuck if its keys hold a list.
+      prove start.has(opposing) and before.has(opposing)
+      prove every j in 0..i { opponents[j] != opposing }
+      prove @has(opposing) and not withdrawn.holds(opposing)
       _ = @withdraw(opposing)
       withdrawn = withdrawn.adding(opposing)
     }

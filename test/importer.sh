@@ -48,7 +48,7 @@ fi
 
 # A program can rest a claim of its own on ours, which are then proved for its types.
 cat > src/main.stet <<'END'
-import local/rising { RisingMap }
+import local/rising { Entry, RisingMap }
 
 data Version { major: Int, minor: Int, patch: Int, tags: List<Text> }
 Version is Ordered
@@ -57,6 +57,15 @@ fn main() {
   _ = pin(Version { major: 1, minor: 0, patch: 0, tags: ["rc"] }, 7)
   _ = pin<List<Text>, List<Text>>(["usr"], ["bin"])
   _ = pin(0.5, 1.5)
+  var map = RisingMap<Version, Int>.new()
+  _ = force(edit map, Version { major: 1, minor: 0, patch: 0, tags: ["rc"] }, 7)
+}
+
+fn force(edit map: RisingMap<Version, Int>, key: Version, value: Int) -> Bool {
+  claim result
+
+  _ = map.revise([], [Entry { key, relation: :exactly, value }], :overrule) catch _ { return false }
+  true
 }
 
 fn pin<K: Ordered + Copy + Owned, V: Ordered + Copy + Owned>(key: K, value: V) -> RisingMap<K, V> {
