@@ -1,0 +1,59 @@
+import random
+
+// Counts the blocks that take up memory, and expects none of them to be empty.
+fn Subset.checked_blocks(self) -> Int {
+  :branch(set) = self else return 0
+  expect set.bits != 0
+  set.checked_blocks()
+}
+
+fn IdSet.checked_blocks(self) -> Int {
+  Int(@bits != 0) + @even.checked_blocks() + @odd.checked_blocks()
+}
+
+fn IdSet.depth(self) -> Int {
+  1 + max(
+    if @even is :branch(set) { set.depth() } else { 0 },
+    if @odd is :branch(set) { set.depth() } else { 0 },
+  )
+}
+
+test "a set of ids agrees with a hash set, and keeps only the blocks that have an id" {
+  // With the longest stride, the blocks' numbers differ only in their highest digits.
+  stride = each(1, 23, 64, 1 << 48)
+  var rng = random.new(1), ids = IdSet.new(), model = Set<Int>()
+  for chance_of_adding in [0.9, 0.5, 0.0, 0.5] {
+    for _ in 0..1500 {
+      id = rng.below(257) * stride
+      expect ids.has(id) == model.has(id)
+      if rng.chance(chance_of_adding) {
+        ids.add(id)
+        model.add(id)
+      } else {
+        ids.remove(id)
+        model.swap_remove(id)
+      }
+    }
+
+    for n in 0..=256 { expect ids.has(n * stride) == model.has(n * stride) }
+    expect ids.checked_blocks() == Set.of(model.map(id => id / 64)).size
+  }
+}
+
+test "consecutive ids make a shallow tree, which is gone once they're removed" {
+  var ids = IdSet.new()
+  for id in 0..64 * 256 { ids.add(id) }
+  expect ids.checked_blocks() == 256 and ids.depth() == 9
+  for id in 0..64 * 256 { ids.remove(id) }
+  expect ids.checked_blocks() == 0 and ids.depth() == 1
+}
+
+test "ids that come and go leave nothing behind" {
+  var ids = IdSet.new()
+  ids.add(1)
+  for id in 2..10_000 {
+    ids.add(id)
+    ids.remove(id)
+    expect ids.has(1) and ids.checked_blocks() == 1
+  }
+}
