@@ -168,23 +168,7 @@ fn RisingMap.first_opposed_without(
 
   withdrawn = @withdraw_all(withdrawals)
   found = @first_opposed(entries)
-  var restored = replace(edit @tree, :empty)
-  spec rest = restored
-  for at, seen in withdrawn {
-    invariant restored.count() == rest.count() + at
-    invariant every other: Observation<K, V> {
-      restored.holds(other) == (rest.holds(other) or withdrawn[..at].has(other))
-    }
-
-    invariant every other: Observation<K, V> {
-      if restored.stores(other) { before.tree.stores(other) }
-    }
-
-    restored = restored.adding(seen)
-  }
-
-  @tree = restored
-  @size += withdrawn.size
+  for seen in take withdrawn { @insert(seen) }
   found
 }
 

@@ -4,6 +4,7 @@ pub module
 
 part revision
 
+import ./ids { IdSet }
 import ./observation { is_by_key_and_age }
 import ./tree { Tree }
 
@@ -37,11 +38,29 @@ Contradiction<K: Shown, V: Shown> is Shown {
   fn text(self) -> Text { "it contradicts observation {@opposing.id}: {@opposing}" }
 }
 
+// Why an observation wasn't put back. If it opposes several current ones, `opposed` names one that
+// sets the bound that it breaks.
+pub type PutBackError<K, V> =
+  | unknown_id(id: Int)
+  | id_in_use(id: Int)
+  | opposed(opposing: Observation<K, V>)
+
+PutBackError<K: Shown, V: Shown> is Shown {
+  fn text(self) -> Text {
+    match self {
+      :unknown_id(id) => "id {id} was never given out"
+      :id_in_use(id) => "id {id} is in use by a different observation"
+      :opposed(opposing) => "it contradicts observation {opposing.id}: {opposing}"
+    }
+  }
+}
+
 // The largest Size. At ten million observations a second, the ids last for over 200 years.
 const max_id = 1 << 56
 
 pub type RisingMap<K: Ordered + Copy + Owned, V: Ordered + Copy + Owned> {
   tree: Tree<K, V>,
+  ids: IdSet,  // Those of the current observations.
   last_id: Size,
   pub readonly size: Size,  // The number of current observations.
 }
@@ -67,7 +86,7 @@ pub fn RisingMap.new() -> RisingMap<K, V> {
   claim every seen: Observation<K, V> { not result.has(seen) }
   claim result.last_id == 0
 
-  RisingMap { tree: :empty, last_id: 0, size: 0 }
+  RisingMap { tree: :empty, ids: IdSet.new(), last_id: 0, size: 0 }
 }
 
 // Records that the value at `key` is exactly, at least or at most `value`. If that contradicts
@@ -113,10 +132,16 @@ pub fn RisingMap.record(
   if @last_id == max_id { out_of_ids(@last_id, 1) }
   added = Observation { id: @last_id + 1, key, relation, value }
   if @opponent_of(added) is some(opposing) { fail Contradiction { opposing } }
-  @tree = replace(edit @tree, :empty).adding(added)
   @last_id = added.id
-  @size += 1
+  @insert(added)
   added
+}
+
+// Makes an observation current. Its id has to be free, and nothing may oppose it.
+fn RisingMap.insert(edit self, take added: Observation<K, V>) {
+  @ids.add(added.id)
+  @tree = replace(edit @tree, :empty).adding(added)
+  @size += 1
 }
 
 // This is the one panic that proved.stet allows a valid call, so its caller has to justify it.
@@ -137,11 +162,31 @@ pub fn RisingMap.withdraw(edit self, withdrawn: Observation<K, V>) -> Bool {
 
   if not @has(withdrawn) { return false }
   @tree = replace(edit @tree, :empty).removing(withdrawn)
+  @ids.remove(withdrawn.id)
   @size -= 1
   true
 }
 
-// Whether an observation has been recorded, and hasn't been withdrawn since.
+// Makes a withdrawn or overruled observation current again, under its own id. Returns false if it's
+// already current. Otherwise, if it can't be put back, it fails with the first case of PutBackError
+// that applies. The map doesn't remember what it held, so it takes any observation that fits, as
+// long as its id has been given out and is free.
+pub fn RisingMap.put_back(edit self, take restored: Observation<K, V>) -> Bool
+    fails PutBackError<K, V> {
+  require restored == restored, "a key or a value can't be NaN"
+
+  if not (1 <= restored.id <= @last_id) { fail :unknown_id(restored.id) }
+  if @ids.has(restored.id) {
+    if @has(restored) { return false }
+    fail :id_in_use(restored.id)
+  }
+
+  if @opponent_of(restored) is some(opposing) { fail :opposed(opposing) }
+  @insert(restored)
+  true
+}
+
+// Whether an observation has been recorded or put back, and hasn't been withdrawn since.
 pub fn RisingMap.has(self, sought: Observation<K, V>) -> Bool { @tree.has(sought) }
 
 // Returns the tightest bounds on the value at `key`, which needn't have been observed.

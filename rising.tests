@@ -240,7 +240,7 @@ test "one NaN among the candidates is refused, wherever it is" {
 }
 
 test "NaN is refused by each call, even inside a tuple or a list" {
-  sim.allow_panics(44)
+  sim.allow_panics(52)
   nan = 0.0 / 0.0
   expect_refused(1.0, nan)
   expect_refused((1.0, 1), (nan, 1))
@@ -257,6 +257,11 @@ fn expect_refused<T: Ordered + Copy + Owned>(good: T, bad: T) {
     expect panics(() => {
       var scratch = copy map
       _ = scratch.record(key, :exactly, value) catch _ {}
+    })
+
+    expect panics(() => {
+      var scratch = copy map
+      _ = scratch.put_back(Observation { ..seen, key, value }) catch _ {}
     })
 
     expect panics(() => { _ = map.opponents(key, :exactly, value) })
@@ -281,12 +286,24 @@ fn expect_refused<T: Ordered + Copy + Owned>(good: T, bad: T) {
   expect map.observations() == [seen]
 }
 
+test "putting back NaN panics before its id is looked at" {
+  sim.allow_panics(1)
+  made_up = Observation<F64, F64> { id: 1, key: 1.0, relation: :exactly, value: 1.5 }
+  var map = RisingMap<F64, F64>.new()
+  expect map.put_back(made_up) fails :unknown_id(1)
+  expect panics(() => {
+    var scratch = copy map
+    _ = scratch.put_back(Observation { ..made_up, value: 0.0 / 0.0 }) catch _ {}
+  })
+}
+
 test "a map that has used its last id can do everything but record" {
   sim.allow_panics(1)
   var prices = RisingMap { ..parcel_prices(), last_id: max_id - 1 }
   last = prices.record(1000, :exactly, 600)
   expect last.id == max_id and prices.bounds(1000).lower == 600
   expect prices.withdraw(last)
+  expect prices.put_back(last) and prices.withdraw(last)
   expect panics(() => {
     var spent = copy prices
     _ = spent.record(1000, :exactly, 600) catch _ {}
