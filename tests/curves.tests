@@ -11,7 +11,7 @@ const top = 5
 
 type Position = Int where 0 <= it < key_count
 type Level = Int where bottom < it < top
-type Step = record(Position, Relation, Level) | withdraw(u8)
+type Step = record(Position, Relation, Level) | withdraw(u8) | put_back(u8)
 type Curve = List<Int>
 
 fn all_curves() -> List<Curve> {
@@ -99,6 +99,19 @@ test "the map says all that the possible curves agree on, and no more" (steps: L
         withdrawn = ever[Int(pick) % ever.size]
         expect map.withdraw(withdrawn) == current.has(withdrawn)
         current.retain(seen => seen != withdrawn)
+      }
+      :put_back(pick) => if not ever.is_empty() {
+        restored = ever[Int(pick) % ever.size]
+        was_added = map.put_back(restored) catch e {
+          expect e is :opposed(opposing)
+            and current.has(opposing)
+            and curves_that_fit([restored, opposing]).is_empty()
+          continue
+        }
+
+        expect was_added == not current.has(restored)
+        if was_added { current.push(restored) }
+        current.sort_by(seen => seen.id)
       }
     }
 

@@ -1,10 +1,12 @@
-// Compares revisions with a plain list, which is searched from the start for every question.
+// Compares revising and putting back with a plain list, which is searched from the start for every
+// question.
 
 import random
 import rising { Entry, Observation, OnConflict, Relation, RevisionError, RisingMap }
 
 type Seen = Observation<Int, Int>
 type Outcome = not_current | entries_contradict | opposed | overruled_some | overruled_none
+type Return = put_back | already_current | unknown_id | id_in_use | opposed
 
 // `ever` has the withdrawn observations too.
 type World { map: RisingMap<Int, Int>, current: List<Seen> = [], ever: List<Seen> = [] }
@@ -79,6 +81,37 @@ fn World.revise(
   if overruled.is_empty() { :overruled_none } else { :overruled_some }
 }
 
+// Puts an observation back in both the map and the list, and expects them to agree.
+fn World.put_back(edit self, restored: Seen) -> Return {
+  expected: Return = if @current.has(restored) {
+    :already_current
+  } else if not @ever.any(seen => seen.id == restored.id) {
+    :unknown_id
+  } else if @current.any(seen => seen.id == restored.id) {
+    :id_in_use
+  } else if not opponents(@current, restored).is_empty() {
+    :opposed
+  } else {
+    :put_back
+  }
+
+  was_added = @map.put_back(restored) catch e {
+    match e {
+      :unknown_id(id) => expect expected == :unknown_id and id == restored.id
+      :id_in_use(id) => expect expected == :id_in_use and id == restored.id
+      :opposed(named) => expect expected == :opposed and is_strongest(@current, restored, named)
+    }
+
+    @expect_same_observations()
+    return expected
+  }
+
+  expect expected == if was_added { :put_back } else { :already_current }
+  if was_added { @current.push(restored) }
+  @expect_same_observations()
+  expected
+}
+
 fn World.expect_same_observations(self) {
   expect @map.observations() == @current.sorted_by(seen => (seen.key, seen.id))
   expect @map.size == @current.size
@@ -117,6 +150,25 @@ test "revisions of a map of hundreds of observations agree with a list, however 
 
   expect world.current.size > 300
   expect Outcome.all.all(outcome => outcomes.count(each => each == outcome) >= 10)
+}
+
+test "putting back, between revisions, agrees with a list however it ends" {
+  var rng = random.new(each(1, 2, 3)), world = World { map: RisingMap.new() }
+  var returns = List<Return>()
+  for _ in 0..600 {
+    key = rng.below(500)
+    entry = Entry { key, relation: Relation.all[rng.below(3)], value: key + rng.between(-30, 30) }
+    withdrawals = world.current.filter(_ => rng.chance(0.01))
+    _ = world.revise(withdrawals, [entry], OnConflict.all[rng.below(2)])
+
+    // Some are built by hand, under any id.
+    var restored = rng.choice(world.ever) else continue
+    if rng.chance(0.3) { restored.id = rng.between(-20, world.ever.size + 20) }
+    returns.push(world.put_back(restored))
+  }
+
+  expect world.ever.size > 300
+  expect Return.all.all(ending => returns.count(each => each == ending) >= 10)
 }
 
 // Undoing its withdrawals can leave the tree in another shape, which no answer may depend on.

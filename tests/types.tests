@@ -13,6 +13,7 @@ type Entries = List<(Pick, Relation, Pick)> where it.size <= 3
 type Step =
   | record(Pick, Relation, Pick)
   | withdraw(u8)
+  | put_back(u8)
   | propose(Pick, Picks)
   | revise(Withdrawals, Entries, OnConflict)
 
@@ -87,6 +88,10 @@ fn expect_same_as_ranks<T: Ordered + Copy + Owned>(items: [T], steps: [Step]) {
         seen = ever[Int(pick) % ever.size]
         expect map.withdraw(seen) == model.withdraw(ranked(items, seen))
       }
+      :put_back(pick) => if not ever.is_empty() {
+        seen = ever[Int(pick) % ever.size]
+        expect restored(edit map, seen) == restored(edit model, ranked(items, seen))
+      }
       :revise(picks, entries, choice) => {
         withdrawals = picks.filter_map(pick => ever.get(ever.size - 1 - pick % 4))
         expect revised(edit map, items, withdrawals, entries, choice) == revised(
@@ -136,6 +141,19 @@ fn revised<T: Ordered + Copy + Owned>(
   }
 
   "{revision.recorded.map(seen => seen.id)} overrule {revision.overruled.map(seen => seen.id)}"
+}
+
+// Likewise, puts an observation back.
+fn restored<T: Ordered + Copy + Owned>(edit map: RisingMap<T, T>, seen: Observation<T, T>) -> Text {
+  was_added = map.put_back(seen) catch e {
+    return match e {
+      :unknown_id(id) => "{id} is unknown"
+      :id_in_use(id) => "{id} is in use"
+      :opposed(opposing) => "opposed by {opposing.id}"
+    }
+  }
+
+  "{was_added}"
 }
 
 fn rank<T: Ordered + Copy + Owned>(items: [T], item: T) -> Int {
