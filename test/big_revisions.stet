@@ -1,7 +1,8 @@
-// Asks for opponents and makes revisions in a map of a million observations. It checks every
-// answer, and prints the times. Each job would take hours if its calls read the whole map, or found
-// the same opponents again for each entry, so one that takes a minute fails.
+// Asks for opponents, makes revisions and undoes one, in a map of a million observations. It checks
+// every answer, and prints the times. Each job would take hours if its calls read the whole map, or
+// found the same opponents again for each entry, so one that takes a minute fails.
 
+import random
 import rising { Entry, Observation, OnConflict, RisingMap }
 
 const count = 1_000_000
@@ -37,6 +38,11 @@ fn is_refused(
   opposing: Observation<Int, Int>,
 ) -> Bool {
   _ = map.revise(withdrawals, entries, :refuse) catch e { return e == :opposed(position, opposing) }
+  false
+}
+
+fn is_id_in_use(edit map: Numbers, seen: Observation<Int, Int>) -> Bool {
+  _ = map.put_back(seen) catch e { return e == :id_in_use(seen.id) }
   false
 }
 
@@ -84,5 +90,24 @@ fn main() {
 
   timed("one entry that overrules a million", () => {
     map.revise([], [high], :overrule).overruled == all and map.size == 1
+  })
+
+  var shuffled = copy all, rng = random.new(1)
+  rng.shuffle(edit shuffled)
+  timed("withdrawing that entry, and putting back the million in a shuffled order", () => {
+    if not map.withdraw(map.observations()[0]) { return false }
+    for seen in shuffled {
+      if not map.put_back(seen) { return false }
+    }
+
+    map.observations() == all
+  })
+
+  timed("a million ids that are in use at another key", () => {
+    for seen in shuffled {
+      if not is_id_in_use(edit map, Observation { ..seen, key: -1, value: -1 }) { return false }
+    }
+
+    true
   })
 }

@@ -39,6 +39,7 @@ fn use_every_call<K: Ordered + Copy + Owned, V: Ordered + Copy + Owned>(key: K, 
   _ = map.opponents(key, :exactly, value)
   _ = map.revise([seen], [Entry { key, relation: :exactly, value }], :overrule) catch _ {}
   _ = map.withdraw(seen)
+  _ = map.put_back(seen) catch _ { false }
 }
 END
 if proves_our_claims; then
