@@ -248,7 +248,7 @@ fn make_call<K: Ordered + Copy + Owned, V: Ordered + Copy + Owned>(
 ) {
   // A call that returns had no NaN anywhere in a key, a value, a target or a candidate.
   claim if call is :record(_, _, _) | :bounds(_) | :bracket(_) | :propose(_, _) { call == call }
-  claim if call is :opponents(_, _, _) { call == call }
+  claim if call is :opponents(_, _, _) | :put_back(_) { call == call }
   claim if call is :revise(_, entries, _) { entries == entries }
   claim if call is :is_in_doubt(_, key) { key == key }
 
@@ -256,6 +256,7 @@ fn make_call<K: Ordered + Copy + Owned, V: Ordered + Copy + Owned>(
     :new => map = RisingMap.new()
     :record(key, relation, value) => _ = map.record(key, relation, value) catch _ {}
     :withdraw(seen) => _ = map.withdraw(seen)
+    :put_back(seen) => _ = map.put_back(seen) catch _ { false }
     :has(seen) => _ = map.has(seen)
     :opponents(key, relation, value) => _ = map.opponents(key, relation, value)
     :revise(withdrawals, entries, choice) => _ = map.revise(withdrawals, entries, choice) catch _ {}
@@ -271,6 +272,7 @@ pub type Call<K: Owned, V: Owned> =
   | new
   | record(K, Relation, V)
   | withdraw(Observation<K, V>)
+  | put_back(Observation<K, V>)
   | has(Observation<K, V>)
   | opponents(K, Relation, V)
   | revise(List<Observation<K, V>>, List<Entry<K, V>>, OnConflict)

@@ -168,7 +168,18 @@ fn RisingMap.first_opposed_without(
 
   withdrawn = @withdraw_all(withdrawals)
   found = @first_opposed(entries)
-  for seen in take withdrawn { @insert(seen) }
+  spec rest = self
+  for at, seen in withdrawn {
+    invariant @size == rest.size + at and @last_id == before.last_id
+    invariant every other: Observation<K, V> {
+      @has(other) == (rest.has(other) or withdrawn[..at].has(other))
+    }
+
+    invariant @is_part_of(before)
+
+    @insert(seen)
+  }
+
   found
 }
 

@@ -6,7 +6,7 @@ part revision
 
 import ./ids { IdSet }
 import ./observation { is_by_key_and_age }
-import ./tree { Tree }
+import ./tree { Tree, a_free_id_leaves_room }
 
 pub type Relation = observation.Relation
 pub type Observation<K, V> = observation.Observation<K, V>
@@ -65,7 +65,12 @@ pub type RisingMap<K: Ordered + Copy + Owned, V: Ordered + Copy + Owned> {
   pub readonly size: Size,  // The number of current observations.
 }
   claim every seen: Observation<K, V> {
-    if @tree.holds(seen) { seen.id <= @last_id }
+    if @tree.holds(seen) { 1 <= seen.id <= @last_id and @ids.has(seen.id) }
+  }
+  claim every id: Size {
+    if @ids.has(id) {
+      any seen: Observation<K, V> { @tree.holds(seen) and seen.id == id }
+    }
   }
   // No two share an id.
   claim every a: Observation<K, V> {
@@ -139,6 +144,19 @@ pub fn RisingMap.record(
 
 // Makes an observation current. Its id has to be free, and nothing may oppose it.
 fn RisingMap.insert(edit self, take added: Observation<K, V>) {
+  proved require added.is_ordered(), @has_given_out(added.id)
+  proved require every seen: Observation<K, V> {
+    if @has(seen) { seen.id != added.id and not are_opposed(added, seen) }
+  }
+
+  claim every seen: Observation<K, V> { @has(seen) == ((old self).has(seen) or seen == old added) }
+  claim every seen: Observation<K, V> {
+    if @tree.stores(seen) { (old self).tree.stores(seen) or identical(seen, old added) }
+  }
+
+  claim @last_id == old @last_id and @size == old @size + 1
+
+  proof a_free_id_leaves_room(@tree, @last_id, added.id)
   @ids.add(added.id)
   @tree = replace(edit @tree, :empty).adding(added)
   @size += 1
@@ -174,6 +192,42 @@ pub fn RisingMap.withdraw(edit self, withdrawn: Observation<K, V>) -> Bool {
 pub fn RisingMap.put_back(edit self, take restored: Observation<K, V>) -> Bool
     fails PutBackError<K, V> {
   require restored == restored, "a key or a value can't be NaN"
+
+  spec before = old self
+  spec offered = old restored
+  spec is_id_free = before.has_given_out(offered.id) and every seen: Observation<K, V> {
+    if before.has(seen) { seen.id != offered.id }
+  }
+
+  // It adds that observation alone, uses no id, and changes nothing unless it returns true.
+  claim if succeeds { result == not before.has(offered) }
+  claim if succeeds {
+    every seen: Observation<K, V> { @has(seen) == (before.has(seen) or seen == offered) }
+  }
+
+  claim if succeeds {
+    @last_id == before.last_id and @size == before.size + Int(result)
+  }
+
+  claim if succeeds and result { is_id_free }
+  claim if succeeds and not result { identical(self, before) }
+  claim if fails { identical(self, before) and not before.has(offered) }
+
+  // Each reason is given only if it's true, and if those above it aren't.
+  claim if fails :unknown_id(id) { id == offered.id and not before.has_given_out(id) }
+  claim if fails :id_in_use(id) {
+    id == offered.id and any seen: Observation<K, V> { before.has(seen) and seen.id == id }
+  }
+
+  claim if fails :opposed(opposing) {
+    is_id_free and before.has(opposing) and are_opposed(offered, opposing)
+  }
+
+  claim if fails :opposed(opposing) {
+    every seen: Observation<K, V> {
+      if before.has(seen) { not is_stronger(seen, opposing, offered) }
+    }
+  }
 
   if not (1 <= restored.id <= @last_id) { fail :unknown_id(restored.id) }
   if @ids.has(restored.id) {
@@ -324,6 +378,14 @@ pub fn RisingMap.opponents(self, key: K, relation: Relation, value: V) -> List<O
   // At most one of these finds any, since what they found would oppose each other.
   var list = List<Observation<K, V>>()
   if relation != :at_least { @tree.append_floors_above(key, value, edit list) }
+
+  // Without this step, the proof gets stuck if the keys are lists.
+  prove every floor: Observation<K, V> {
+    every seen: Observation<K, V> {
+      if list.has(floor) and @has(seen) and holds_down(seen, key) { seen.value >= value }
+    }
+  }
+
   if relation != :at_most { @tree.append_ceilings_below(key, value, edit list) }
   list
 }
@@ -366,6 +428,8 @@ pub spec fn holds_up<K: Ordered, V>(seen: Observation<K, V>, key: K) -> Bool {
 pub spec fn holds_down<K: Ordered, V>(seen: Observation<K, V>, key: K) -> Bool {
   seen.relation != :at_least and seen.key >= key
 }
+
+pub spec fn RisingMap.has_given_out(self, id: Int) -> Bool { 1 <= id <= @last_id }
 
 // Whether each current observation was in an earlier map too, down to the sign of a zero.
 pub spec fn RisingMap.is_part_of(self, earlier: RisingMap<K, V>) -> Bool {

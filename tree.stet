@@ -511,3 +511,28 @@ proof fn order_carries_on<K: Ordered + Copy + Owned, V: Ordered + Copy + Owned>(
   require first.comes_before(second)
   claim are_in_order(left, first, right) and are_in_order(left, second, right)
 }
+
+// If observations have different ids from 1 to `last_id`, and none has the id `free`, then there
+// are fewer than `last_id` of them.
+internal proof fn a_free_id_leaves_room<K: Ordered + Copy + Owned, V: Ordered + Copy + Owned>(
+  tree: Tree<K, V>,
+  last_id: Int,
+  free: Int,
+) {
+  require 1 <= free <= last_id
+  require every seen: Observation<K, V> {
+    if tree.holds(seen) { 1 <= seen.id <= last_id and seen.id != free }
+  }
+
+  require every a: Observation<K, V> {
+    every b: Observation<K, V> {
+      if tree.holds(a) and tree.holds(b) and a.id == b.id { a == b }
+    }
+  }
+
+  claim tree.count() < last_id
+
+  prove every seen in tree.in_order() { tree.holds(seen) }
+
+  pigeonhole_in_range(tree.in_order(), seen => seen.id, 1, last_id + 1)
+}
