@@ -215,6 +215,62 @@ fn withdrawing_undoes_recording<K: Ordered + Copy + Owned, V: Ordered + Copy + O
   _ = known.withdraw(added)
 }
 
+// Withdrawing an observation and putting it straight back is never refused, and changes no answer.
+fn putting_back_undoes_withdrawing<K: Ordered + Copy + Owned, V: Ordered + Copy + Owned>(
+  edit known: RisingMap<K, V>,
+  seen: Observation<K, V>,
+) -> Bool {
+  claim result == (old known).has(seen)
+  claim every other: Observation<K, V> { known.has(other) == (old known).has(other) }
+  claim every probe: K {
+    if probe == probe { known.bounds(probe) == (old known).bounds(probe) }
+  }
+
+  claim every target: V {
+    if target == target { known.bracket(target) == (old known).bracket(target) }
+  }
+
+  if not known.withdraw(seen) { return false }
+  known.put_back(seen) catch _ { false }
+}
+
+// However much a mistake overruled, nothing is lost. Once its entries are withdrawn, all that they
+// overruled goes back, and the map has the observations that it started with.
+fn overruling_can_be_undone<K: Ordered + Copy + Owned, V: Ordered + Copy + Owned>(
+  edit known: RisingMap<K, V>,
+  entries: [Entry<K, V>],
+) {
+  spec before = old known
+
+  claim every seen: Observation<K, V> { known.has(seen) == before.has(seen) }
+
+  // Doing nothing would meet that claim too.
+  claim RisingMap.revise called
+
+  revision = known.revise([], entries, :overrule) catch _ { return }
+  spec revised = known
+  for at, mistake in revision.recorded {
+    invariant every seen: Observation<K, V> {
+      known.has(seen) == revised.keeps(seen, revision.recorded[..at])
+    }
+
+    invariant every id: Int { known.has_given_out(id) == revised.has_given_out(id) }
+
+    _ = known.withdraw(mistake)
+  }
+
+  for at, overruled in revision.overruled {
+    invariant every seen: Observation<K, V> {
+      known.has(seen)
+        == (before.keeps(seen, revision.overruled) or revision.overruled[..at].has(seen))
+    }
+
+    invariant every id: Int { known.has_given_out(id) == revised.has_given_out(id) }
+
+    _ = known.put_back(overruled) catch _ { return }
+  }
+}
+
 // So `has` and `withdraw` return false for an observation that was built by hand around a NaN.
 proof fn nan_is_never_current<K: Ordered + Copy + Owned, V: Ordered + Copy + Owned>(
   known: RisingMap<K, V>,
@@ -324,6 +380,8 @@ fn use_every_law<K: Ordered + Copy + Owned, V: Ordered + Copy + Owned>(inputs: I
   _ = just_the_unopposed_are_accepted(edit map, seen.key, seen.relation, seen.value)
   _ = measuring_settles_one_side(edit map, inputs.less, seen.key, seen.value)
   withdrawing_undoes_recording(edit map, seen.key, seen.relation, seen.value)
+  _ = putting_back_undoes_withdrawing(edit map, seen)
+  overruling_can_be_undone(edit map, inputs.entries)
 }
 
 proof fn use_every_lemma<K: Ordered + Copy + Owned, V: Ordered + Copy + Owned>(
