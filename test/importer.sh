@@ -49,7 +49,7 @@ fi
 
 # A program can rest a claim of its own on ours, which are then proved for its types.
 cat > src/main.stet <<'END'
-import local/rising { Entry, RisingMap }
+import local/rising { Entry, Observation, RisingMap }
 
 data Version { major: Int, minor: Int, patch: Int, tags: List<Text> }
 Version is Ordered
@@ -60,6 +60,13 @@ fn main() {
   _ = pin(0.5, 1.5)
   var map = RisingMap<Version, Int>.new()
   _ = force(edit map, Version { major: 1, minor: 0, patch: 0, tags: ["rc"] }, 7)
+  for seen in map.observations() { _ = bounce(edit map, seen) }
+}
+
+fn bounce(edit map: RisingMap<Version, Int>, seen: Observation<Version, Int>) -> Bool {
+  claim result == (old map).has(seen)
+
+  map.withdraw(seen) and (map.put_back(seen) catch _ { false })
 }
 
 fn force(edit map: RisingMap<Version, Int>, key: Version, value: Int) -> Bool {
