@@ -1,21 +1,27 @@
 // The set of ids that a map's current observations have.
 //
 // Ids are given out in order, so they're kept in blocks of 64, with a bit for each. The blocks form
-// a binary tree, in which a search follows the binary digits of a block's number, lowest first,
-// until it meets that block. So the tree needs no balancing, and no call ever has to rebuild it, as
-// it would a hash table. A block is dropped with its last id, so withdrawn ids take up no memory.
+// a tree, in which a search follows the digits of a block's number, lowest first, until it meets
+// that block. So the tree needs no balancing, and no call ever has to rebuild it, as it would a
+// hash table. A block is dropped with its last id, so withdrawn ids take up no memory.
 
-// One block, and the sets below it. The block numbered 2n is numbered n within `even`, and 2n + 1
-// is numbered n within `odd`.
-internal type IdSet { block: Size, bits: u64, even: Subset, odd: Subset }
+// The base of those digits. With 2, the tree is so deep that withdrawing scattered ids is slow.
+const base = 4
+
+// One block, and the sets below it. The block numbered `n * base + digit` is numbered n within
+// `below[digit]`.
+internal type IdSet { block: Size, bits: u64, below: [Subset; base] }
   // No memory goes to an empty block, apart from the top one of an empty set.
-  claim if @even is :branch(set) { set.bits != 0 and @bits != 0 }
-  claim if @odd is :branch(set) { set.bits != 0 and @bits != 0 }
+  claim every digit in 0..base {
+    if @below[digit] is :branch(set) { set.bits != 0 and @bits != 0 }
+  }
   // No block is kept twice.
-  claim (if @block % 2 == 0 { @even } else { @odd }).bits_of(@block / 2) == 0
+  claim @below[@block % base].bits_of(@block / base) == 0
   // A block's number still fits when it moves up.
-  claim every block: Size {
-    if @even.bits_of(block) != 0 or @odd.bits_of(block) != 0 { block * 2 < 1 << 56 }
+  claim every digit in 0..base {
+    every block: Size {
+      if @below[digit].bits_of(block) != 0 { block * base < 1 << 56 }
+    }
   }
 
 type Subset = empty | branch(IdSet)
@@ -23,7 +29,7 @@ type Subset = empty | branch(IdSet)
 internal fn IdSet.new() -> IdSet {
   claim every id: Size { not result.has(id) }
 
-  IdSet { block: 0, bits: 0, even: :empty, odd: :empty }
+  IdSet { block: 0, bits: 0, below: [:empty; base] }
 }
 
 internal fn IdSet.has(self, id: Size) -> Bool { (@bits_of(id / 64) & bit_of(id)) != 0 }
@@ -43,9 +49,7 @@ internal fn IdSet.remove(edit self, id: Size) {
 fn bit_of(id: Size) -> u64 { u64(1) << (id % 64) }
 
 fn IdSet.bits_of(self, block: Size) -> u64 {
-  if block == @block { return @bits }
-  below = if block % 2 == 0 { @even } else { @odd }
-  below.bits_of(block / 2)
+  if block == @block { @bits } else { @below[block % base].bits_of(block / base) }
 }
 
 fn Subset.bits_of(self, block: Size) -> u64 {
@@ -64,10 +68,8 @@ fn IdSet.set_bits(edit self, block: Size, bits: u64) {
   if block == @block or @bits == 0 {
     @block = block
     @bits |= bits
-  } else if block % 2 == 0 {
-    @even.set_bits(block / 2, bits)
   } else {
-    @odd.set_bits(block / 2, bits)
+    @below[block % base].set_bits(block / base, bits)
   }
 }
 
@@ -83,7 +85,7 @@ fn Subset.set_bits(edit self, block: Size, bits: u64) {
   if edit self is :branch(set) {
     set.set_bits(block, bits)
   } else {
-    self = :branch(IdSet { block, bits, even: :empty, odd: :empty })
+    self = :branch(IdSet { block, bits, below: [:empty; base] })
   }
 }
 
@@ -93,25 +95,16 @@ fn IdSet.clear_bits(edit self, block: Size, bits: u64) {
     other == block or @bits_of(other) == (old self).bits_of(other)
   }
 
-  if block != @block {
-    if block % 2 == 0 {
-      @even.clear_bits(block / 2, bits)
-    } else {
-      @odd.clear_bits(block / 2, bits)
-    }
-  } else if (@bits & ~bits) != 0 {
-    @bits &= ~bits
-  } else if @even is :branch(next) {
-    // This block has no ids left, so one from below takes its place.
-    @block = next.block * 2
+  if block != @block { return @below[block % base].clear_bits(block / base, bits) }
+  @bits &= ~bits
+  if @bits != 0 { return }
+
+  // This block has no ids left, so one from below takes its place.
+  digit = @below.find_where(subset => subset is :branch(_)) else return
+  if @below[digit] is :branch(next) {
+    @block = next.block * base + digit
     @bits = next.bits
-    @even.clear_bits(@block / 2, @bits)
-  } else if @odd is :branch(next) {
-    @block = next.block * 2 + 1
-    @bits = next.bits
-    @odd.clear_bits(@block / 2, @bits)
-  } else {
-    @bits = 0
+    @below[digit].clear_bits(@block / base, @bits)
   }
 }
 

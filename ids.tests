@@ -8,14 +8,11 @@ fn Subset.checked_blocks(self) -> Int {
 }
 
 fn IdSet.checked_blocks(self) -> Int {
-  Int(@bits != 0) + @even.checked_blocks() + @odd.checked_blocks()
+  Int(@bits != 0) + @below.sum(subset => subset.checked_blocks())
 }
 
 fn IdSet.depth(self) -> Int {
-  1 + max(
-    if @even is :branch(set) { set.depth() } else { 0 },
-    if @odd is :branch(set) { set.depth() } else { 0 },
-  )
+  1 + (@below.map(subset => if subset is :branch(set) { set.depth() } else { 0 }).max() else 0)
 }
 
 test "a set of ids agrees with a hash set, and keeps only the blocks that have an id" {
@@ -43,7 +40,7 @@ test "a set of ids agrees with a hash set, and keeps only the blocks that have a
 test "consecutive ids make a shallow tree, which is gone once they're removed" {
   var ids = IdSet.new()
   for id in 0..64 * 256 { ids.add(id) }
-  expect ids.checked_blocks() == 256 and ids.depth() == 9
+  expect ids.checked_blocks() == 256 and ids.depth() == 5
   for id in 0..64 * 256 { ids.remove(id) }
   expect ids.checked_blocks() == 0 and ids.depth() == 1
 }
