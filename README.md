@@ -39,6 +39,7 @@ demo/main.stet is a longer program, which searches a log for a time. Build it wi
 |-|-|
 | `record(key, relation, value)` | Records that the value at a key is `:exactly`, `:at_least` or `:at_most` this one, and returns the `Observation`. If the values would have to fall, it fails with a `Contradiction`, whose `opposing` observation is one that sets the broken bound. Values may stay level. |
 | `withdraw(observation)` | Takes one back, so that any that it made redundant count again. Returns false if it wasn't current. Recording the same thing twice makes two observations, which are withdrawn separately. |
+| `put_back(observation)` | Makes a withdrawn or overruled one current again, under its own id. Returns false if it's already current. See [Undoing a mistake](#undoing-a-mistake). |
 | `opponents(key, relation, value)` | Lists every current observation that opposes this one, redundant ones too, in order of key and then of age. It changes nothing, and is empty exactly when `record` would accept. |
 | `revise(withdrawals, entries, on_conflict)` | Withdraws some observations and records new entries, all or none. See [Correcting a map](#correcting-a-map). |
 | `bounds(key)` | Returns the `lower` and `upper` bound, both inclusive. A side that nothing limits is none. |
@@ -48,9 +49,9 @@ demo/main.stet is a longer program, which searches a log for a time. Build it wi
 
 An observation is a plain value, and doesn't know which map it came from. So it works on a copy of its map, but it also withdraws another map's observation whose id, key, relation and value are all the same. Every map numbers its own from 1, and a copy carries on from its original's count. So keep track of which map each is from, and if you go back to an earlier copy, drop the observations that you recorded since.
 
-Keys and values can be of any type that has `<` and owns its data, such as numbers, Moments, Texts or tuples. NaN has no place in the order, so giving one to `record`, `opponents`, `bounds`, `bracket`, `propose` or `is_in_doubt`, or in an entry to `revise`, panics, even inside a tuple. Check floats from outside first. A function that records in maps of different types can pass on the `Contradiction` or `RevisionError` of only one of them, and has to catch the others. Stet won't print a whole `Bounds`, `Bracket` or `Revision` that holds a Text or a list, so print its fields.
+Keys and values can be of any type that has `<` and owns its data, such as numbers, Moments, Texts or tuples. NaN has no place in the order, so giving one to `record`, `put_back`, `opponents`, `bounds`, `bracket`, `propose` or `is_in_doubt`, or in an entry to `revise`, panics, even inside a tuple. Check floats from outside first. A function that records in maps of different types can pass on the `Contradiction`, `RevisionError` or `PutBackError` of only one of them, and has to catch the others. Stet won't print a whole `Bounds`, `Bracket` or `Revision` that holds a Text or a list, so print its fields.
 
-`propose` sorts its candidates, `observations` copies everything, and `opponents` and `revise` take logarithmic time for each entry, withdrawal and observation returned. The other calls take time logarithmic in the number of observations. With a million Int observations, those took 0.2 to 0.8 microseconds for keys in order, and 2 to 4 for shuffled keys (test/million.stet). A small revision took up to 3 microseconds, and overruling the whole million took 1 to 2 seconds (test/big_revisions.stet). Values are copied at each level of the tree, so a very long one slows the calls around it. One Text of a megabyte, as the highest value, took `record` from 1 microsecond to 300.
+`propose` sorts its candidates, `observations` copies everything, and `opponents` and `revise` take logarithmic time for each entry, withdrawal and observation returned. The other calls take time logarithmic in the number of observations. With a million Int observations, those took 0.2 to 0.8 microseconds for keys in order, and 2 to 4 for shuffled keys (test/million.stet). A small revision took up to 3 microseconds, and overruling the whole million took 1 to 2 seconds, and putting them back in a shuffled order 2 to 3 (test/big_revisions.stet). A map keeps nothing for the observations that have been withdrawn. Values are copied at each level of the tree, so a very long one slows the calls around it. One Text of a megabyte, as the highest value, took `record` from 1 microsecond to 300.
 
 ## Correcting a map
 When prices change, the new ones contradict the old. `opponents` shows all that's in the way, and `revise` makes the whole correction or none of it.
@@ -92,16 +93,57 @@ Either list may be empty, or in any order. A repeated withdrawal counts once, an
 | `:entries_contradict(position, earlier)` | The entry at `position` is the first that contradicts an earlier one, and the one at `earlier` opposes it most strongly. |
 | `:opposed(position, opposing)` | Under `:refuse` only. The entry at `position` is the first that's opposed by an observation that isn't being withdrawn, and of those, `opposing` opposes it most strongly. |
 
-Otherwise it returns a `Revision`, whose `recorded` has the new observations, under consecutive ids in the order of the entries. Under `:overrule`, every other observation that opposes an entry is withdrawn too, and is listed in `overruled`, in order of key and then of age. An exact one goes whole, and none comes back if the entry is later withdrawn.
+Otherwise it returns a `Revision`, whose `recorded` has the new observations, under consecutive ids in the order of the entries. Under `:overrule`, every other observation that opposes an entry is withdrawn too, and is listed in `overruled`, in order of key and then of age. An exact one goes whole, and none comes back by itself if the entry is later withdrawn.
+
+## Undoing a mistake
+Withdraw the mistake first, and then put back what it overruled, in any order. Each observation has its old id and its old place in the list, so those that you kept can be withdrawn again.
+
+```stet
+import local/rising { Entry, RisingMap }
+
+fn main() {
+  var cents = RisingMap<Int, Int>.new()
+  _ = cents.record(500, :exactly, 420)
+  kept = cents.record(1000, :exactly, 600)
+  _ = cents.record(2000, :exactly, 900)
+
+  // This should have been 680.
+  typo = cents.revise([], [Entry { key: 1000, relation: :exactly, value: 6800 }], :overrule)
+  Console.print("Overruled {typo.overruled}")
+  _ = cents.put_back(kept) catch e { Console.print("Not yet, as {e}") }
+
+  for mistake in typo.recorded { _ = cents.withdraw(mistake) }
+  for seen in typo.overruled { _ = cents.put_back(seen) }
+  Console.print("Back to {cents.observations()}")
+  Console.print("Withdrawn: {cents.withdraw(kept)}")
+}
+```
+```text
+Overruled [exactly 600 at 1000, exactly 900 at 2000]
+Not yet, as it contradicts observation 4: exactly 6800 at 1000
+Back to [exactly 420 at 500, exactly 600 at 1000, exactly 900 at 2000]
+Withdrawn: true
+```
+
+`overruled` leaves out the withdrawals that a revision was asked to make, so put those back too. Putting back uses no new id, and changes nothing unless it returns true. It fails with the first `PutBackError` that applies.
+
+| Failure | What it means |
+|-|-|
+| `:unknown_id(id)` | The map has never given out this id. |
+| `:id_in_use(id)` | A different current observation has this id. |
+| `:opposed(opposing)` | It contradicts a current observation, and `opposing` opposes it most strongly. |
+
+The map doesn't know whether it once held the very observation that you give it. It takes one that was built by hand, or that came from another map, as long as the id has been given out and is free, and nothing opposes it. The original then can't be put back until that one is withdrawn.
 
 ## What's proved
-The proofs cover six kinds of map: Int to Moment, and each of Int, Text, F64, Moment and `(Int, F64, Text)` to itself. For `List<Text>` to itself they cover the rules under "Each call", apart from the one on proposals. The claims are in rising.stet, revision.stet, tree.stet, proved.stet and curves.stet.
+The proofs cover six kinds of map: Int to Moment, and each of Int, Text, F64, Moment and `(Int, F64, Text)` to itself. For `List<Text>` to itself they cover the rules under "Each call", apart from the one on proposals. The claims are in rising.stet, revision.stet, tree.stet, ids.stet, proved.stet and curves.stet.
 
 Each call:
 - A call that isn't given NaN returns, with no panic and no endless loop, unless it runs out of memory, stack or ids (see below).
-- NaN is never recorded, and a question about bounds, brackets, proposals or opponents that has one is never answered. That includes a NaN inside a tuple, or among other candidates. `has` and `withdraw` return false for an observation that was built by hand around one. A revision with NaN in any entry neither succeeds nor fails, but panics.
-- No two current observations contradict each other. An observation is refused only if a current one opposes it. One that opposes it most strongly is named, and nothing changes.
+- NaN is never recorded or put back, and a question about bounds, brackets, proposals or opponents that has one is never answered. That includes a NaN inside a tuple, or among other candidates. `has` and `withdraw` return false for an observation that was built by hand around one. A revision with NaN in any entry neither succeeds nor fails, but panics.
+- No two current observations contradict each other, or share an id. A new observation is refused only if a current one opposes it. One that opposes it most strongly is named, and nothing changes.
 - Recording adds just that observation, and withdrawing removes just that one. `has`, `observations` and `size` agree on which are current, and the list is in order of key and then of age.
+- Putting back returns false exactly when the observation is current. Otherwise it fails exactly when one of its three reasons applies, and gives the first, with the id or observation that its table describes. When it returns true it has added just that observation, and used no id. When it doesn't, nothing changes.
 - A list of opponents has every current observation that opposes, and no other, once each, in order of key and then of age.
 - A revision fails exactly when one of the three reasons applies, and gives the first, with the withdrawal, positions or observation that the table above describes. The map then has the same observations, down to the sign of a zero, and has used no ids.
 - A revision that succeeds makes every withdrawal, and records every entry under consecutive ids. Under `:overrule` it also withdraws exactly the other observations that oppose an entry, and lists each once, in order. Nothing else comes or goes.
@@ -109,13 +151,16 @@ Each call:
 - A bracket rules out exactly the keys that some current observation shows to fall short of the target, or to reach it.
 - A key is proposed exactly when some candidate is in doubt. It's the middle one of those, or the smaller of two middle ones. Recording its exact value settles it, and all those on one side of it.
 - The tree that holds the observations stays balanced, and is never more than 113 levels deep.
+- The set of ids in use has just those of the current observations. It keeps them in blocks of 64, and keeps no empty block, apart from one in an empty map.
 
 The answers are never wrong:
-- If the real values never fall and the observations are true, then the real values are within the bounds, no bracket is wrong, and no true observation is refused.
+- If the real values never fall and the observations are true, then the real values are within the bounds, no bracket is wrong, and no true observation is refused by `record`.
 - Under `:overrule`, true entries are always accepted, however wrong the map was, and they never overrule a true observation. This is proved for a revision with no withdrawals.
 - An observation is accepted exactly when its list of opponents is empty.
 - An exact value is accepted exactly when it's within its key's bounds, and a key is in doubt exactly when its bounds allow values on both sides of the target.
 - Recording an observation and then withdrawing it leaves every bound and bracket as it was.
+- Withdrawing an observation and putting it straight back always works, and leaves the same observations, bounds and brackets.
+- After an overruling revision with no withdrawals, withdrawing its entries and putting back what it overruled, in the order listed, leaves the observations that the map started with.
 
 The answers couldn't be tighter. Here a *curve* has a value at every key of its type, never falls, and fits every current observation:
 - For each value within a key's bounds, including the bounds themselves, some curve has that value there.
@@ -127,7 +172,7 @@ The answers couldn't be tighter. Here a *curve* has a value at every key of its 
 - That a failed revision doesn't change which of several equally strong opponents is named later. It may leave the tree in another shape.
 - That a revision which needs too many ids fails, and doesn't panic, if one of the three reasons applies.
 - That a program which adds the package has none of its claims to prove, unless one of its own relies on them (test/importer.sh).
-- The text of messages, and speed.
+- The text of messages, speed, and the depth of the tree of ids. Memory was measured by hand.
 
 Other types of key and value run the same generic code, but the proofs above aren't made for them. If a claim of yours relies on the map's, your `stet prove` proves those again for your types. That can run out of time for lists or arrays, as it does for `List<List<Int>>` and `[F64; 3]`. Make yours a `tested claim` then.
 
@@ -135,4 +180,4 @@ Other types of key and value run the same generic code, but the proofs above are
 Each of these is a panic:
 - A key, a value, a target or a candidate that holds NaN.
 - Recording in a map that has already accepted 2^56 observations, or a revision that would succeed but for going past that number.
-- Running out of stack, in a call that recurses down the tree.
+- Running out of stack, in a call that recurses down a tree.
