@@ -254,8 +254,6 @@ fn overruling_can_be_undone<K: Ordered + Copy + Owned, V: Ordered + Copy + Owned
       known.has(seen) == revised.keeps(seen, revision.recorded[..at])
     }
 
-    invariant every id: Int { known.has_given_out(id) == revised.has_given_out(id) }
-
     _ = known.withdraw(mistake)
   }
 
@@ -264,8 +262,6 @@ fn overruling_can_be_undone<K: Ordered + Copy + Owned, V: Ordered + Copy + Owned
       known.has(seen)
         == (before.keeps(seen, revision.overruled) or revision.overruled[..at].has(seen))
     }
-
-    invariant every id: Int { known.has_given_out(id) == revised.has_given_out(id) }
 
     _ = known.put_back(overruled) catch _ { return }
   }

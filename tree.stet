@@ -532,7 +532,5 @@ internal proof fn a_free_id_leaves_room<K: Ordered + Copy + Owned, V: Ordered + 
 
   claim tree.count() < last_id
 
-  prove every seen in tree.in_order() { tree.holds(seen) }
-
   pigeonhole_in_range(tree.in_order(), seen => seen.id, 1, last_id + 1)
 }
