@@ -131,6 +131,10 @@ fn just_the_unopposed_are_accepted<K: Ordered + Copy + Owned, V: Ordered + Copy 
   require key == key, value == value
   claim result == (old known).opponents(key, relation, value).is_empty()
 
+  // Naming one opponent saves the prover a long search.
+  spec opponents = known.opponents(key, relation, value)
+  prove if not opponents.is_empty() { opponents.has(opponents[0]) and known.has(opponents[0]) }
+
   _ = known.record(key, relation, value) catch _ { return false }
   true
 }
