@@ -136,11 +136,13 @@ Withdrawn: true
 The map doesn't know whether it once held the very observation that you give it. It takes one that was built by hand, or that came from another map, as long as the id has been given out and is free, and nothing opposes it. The original then can't be put back until that one is withdrawn.
 
 ## What's proved
-The proofs cover six kinds of map: Int to Moment, and each of Int, Text, F64, Moment and `(Int, F64, Text)` to itself. For `List<Text>` to itself they cover the rules under "Each call", apart from the one on proposals. The claims are in rising.stet, revision.stet, tree.stet, ids.stet, proved.stet and curves.stet.
+These rules are proved for maps whose keys and values are both Int, both Text, both F64, both Moment or both `(Int, F64, Text)`, and for Int keys with Moment values. Where both are `List<Text>`, only the rules under "Each call" are, apart from the one on proposals. The claims are in rising.stet, revision.stet, tree.stet, ids.stet, proved.stet and curves.stet.
+
+Two observations *oppose* each other if both could only be true by a value falling, or by a key having two values. The strongest opponent is the one whose value is furthest on the wrong side.
 
 Each call:
 - A call that isn't given NaN returns, with no panic and no endless loop, unless it runs out of memory, stack or ids (see below).
-- NaN is never recorded or put back, and a question about bounds, brackets, proposals or opponents that has one is never answered. That includes a NaN inside a tuple, or among other candidates. `has` and `withdraw` return false for an observation that was built by hand around one. A revision with NaN in any entry neither succeeds nor fails, but panics.
+- NaN never gets into a map, and a question whose key, value, target or candidates hold one is never answered, even if it's inside a tuple. Those calls panic, as does a revision with NaN in any entry. `has` and `withdraw` just return false.
 - No two current observations contradict each other, or share an id. A new observation is refused only if a current one opposes it. One that opposes it most strongly is named, and nothing changes.
 - Recording adds just that observation, and withdrawing removes just that one. `has`, `observations` and `size` agree on which are current, and the list is in order of key and then of age.
 - Putting back returns false exactly when the observation is current. Otherwise it fails exactly when one of its three reasons applies, and gives the first, with the id or observation that its table describes. When it returns true it has added just that observation, and used no id. When it doesn't, nothing changes.
@@ -150,17 +152,19 @@ Each call:
 - Each bound is the strongest that any current observation sets at that key, so one that was redundant counts again when it's the strongest left.
 - A bracket rules out exactly the keys that some current observation shows to fall short of the target, or to reach it.
 - A key is proposed exactly when some candidate is in doubt. It's the middle one of those, or the smaller of two middle ones. Recording its exact value settles it, and all those on one side of it.
+- The ids of withdrawn observations aren't kept. Ids are stored in blocks of 64, and a block is freed once none of its ids is in use.
 - The tree that holds the observations stays balanced, and is never more than 113 levels deep.
-- The set of ids in use has just those of the current observations. It keeps them in blocks of 64, and keeps no empty block, apart from one in an empty map.
 
 The answers are never wrong:
 - If the real values never fall and the observations are true, then the real values are within the bounds, no bracket is wrong, and no true observation is refused by `record`.
-- Under `:overrule`, true entries are always accepted, however wrong the map was, and they never overrule a true observation. This is proved for a revision with no withdrawals.
 - An observation is accepted exactly when its list of opponents is empty.
 - An exact value is accepted exactly when it's within its key's bounds, and a key is in doubt exactly when its bounds allow values on both sides of the target.
 - Recording an observation and then withdrawing it leaves every bound and bracket as it was.
 - Withdrawing an observation and putting it straight back always works, and leaves the same observations, bounds and brackets.
-- After an overruling revision with no withdrawals, withdrawing its entries and putting back what it overruled, in the order listed, leaves the observations that the map started with.
+
+Overruling is safe. These two are proved for a revision with no withdrawals:
+- True entries are always accepted, however wrong the map was, and they never overrule a true observation.
+- It can be undone. Withdrawing its entries, and then putting back what it overruled in the order listed, leaves the observations that the map started with.
 
 The answers couldn't be tighter. Here a *curve* has a value at every key of its type, never falls, and fits every current observation:
 - For each value within a key's bounds, including the bounds themselves, some curve has that value there.
@@ -168,16 +172,18 @@ The answers couldn't be tighter. Here a *curve* has a value at every key of its 
 
 ## What's only tested
 - That no other proposal has a better worst case. The tests list every curve of a small world.
+- That what was overruled can be put back in any order.
+- That an observation which is put back has your sign of a zero.
 - That NaN is refused inside a list.
 - That a failed revision doesn't change which of several equally strong opponents is named later. It may leave the tree in another shape.
 - That a revision which needs too many ids fails, and doesn't panic, if one of the three reasons applies.
 - That a program which adds the package has none of its claims to prove, unless one of its own relies on them (test/importer.sh).
-- The text of messages, speed, and the depth of the tree of ids. Memory was measured by hand.
+- The text of messages, and speed, including that a call takes logarithmic time. That memory doesn't grow with the number of withdrawals was measured by hand.
 
 Other types of key and value run the same generic code, but the proofs above aren't made for them. If a claim of yours relies on the map's, your `stet prove` proves those again for your types. That can run out of time for lists or arrays, as it does for `List<List<Int>>` and `[F64; 3]`. Make yours a `tested claim` then.
 
 ## What's checked at run time
 Each of these is a panic:
-- A key, a value, a target or a candidate that holds NaN.
+- A key, a value, a target or a candidate that holds NaN, unless it's in an observation that you look for or withdraw.
 - Recording in a map that has already accepted 2^56 observations, or a revision that would succeed but for going past that number.
 - Running out of stack, in a call that recurses down a tree.
