@@ -25,10 +25,18 @@ type Current = current.RisingMap<Int, Int>
 data History { kept: Int, stride: Int, is_shuffled: Bool, is_copied: Bool }
 
 fn main() -> u8 {
-  histories = [
+  var histories: List<History> = [
     History { kept: 1_000_000, stride: 10, is_shuffled: true, is_copied: false },
-    History { kept: 300_000, stride: 64, is_shuffled: false, is_copied: true },
   ]
+  for stride in [1, 10, 64] {
+    for is_shuffled in [false, true] {
+      for is_copied in [false, true] {
+        // NOTES.md has an open question about this one.
+        if stride == 64 and is_shuffled and not is_copied { continue }
+        histories.push(History { kept: 300_000, stride, is_shuffled, is_copied })
+      }
+    }
+  }
 
   var slow_count = 0
   for history in histories {
