@@ -178,8 +178,7 @@ pub fn RisingMap.withdraw(edit self, withdrawn: Observation<K, V>) -> Bool {
   claim @is_part_of(old self)
   claim @last_id == old @last_id and @size == old @size - Int(result)
 
-  if not @has(withdrawn) { return false }
-  @tree = replace(edit @tree, :empty).removing(withdrawn)
+  if not @tree.remove(withdrawn) { return false }
   @ids.remove(withdrawn.id)
   @size -= 1
   true

@@ -139,31 +139,58 @@ internal fn Tree.find(self, sought: Observation<K, V>) -> Observation<K, V>? {
   }
 }
 
-// Returns the tree without an observation.
-internal fn Tree.removing(take self, removed: Observation<K, V>) -> Tree<K, V> {
+// Takes out an observation, and returns whether it was there. It edits the nodes above that one in
+// place, which is much faster than making them again.
+internal fn Tree.remove(edit self, removed: Observation<K, V>) -> Bool {
   proved require @count() <= max_count
+  claim result == (old self).holds(removed)
   claim every seen: Observation<K, V> {
-    result.holds(seen) == ((old self).holds(seen) and seen != removed)
+    @holds(seen) == ((old self).holds(seen) and seen != removed)
   }
 
   claim every seen: Observation<K, V> {
-    if result.stores(seen) { (old self).stores(seen) }
+    if @stores(seen) { (old self).stores(seen) }
   }
 
-  claim result.count() == (old self).count() - Int((old self).holds(removed))
-  claim 0 <= (old self).height() - result.height() <= 1
+  claim @count() == (old self).count() - Int(result)
+  claim 0 <= (old self).height() - @height() <= 1
+  claim result or identical(self, old self)
 
-  if self is :empty { return :empty }
-  (left, observation, right) = @parts()
-  if removed == observation {
-    if right is :empty { return left }
-    (successor, rest) = right.split_first()
-    balanced(left, successor, rest)
-  } else if removed.comes_before(observation) {
-    balanced(left.removing(removed), observation, right)
-  } else {
-    balanced(left, observation, right.removing(removed))
+  if edit self is :branch(node) {
+    if removed == node.observation {
+      (left, _, right) = replace(edit self, :empty).parts()
+      if right is :empty {
+        self = left
+      } else {
+        (successor, rest) = right.split_first()
+        self = balanced(left, successor, rest)
+      }
+
+      return true
+    }
+
+    was_held = if removed.comes_before(node.observation) {
+      node.left.remove(removed)
+    } else {
+      node.right.remove(removed)
+    }
+
+    if not was_held { return false }
+    if (node.left.height() - node.right.height()).abs() > 1 {
+      self = balanced(
+        replace(edit node.left, :empty),
+        node.observation,
+        replace(edit node.right, :empty),
+      )
+    } else {
+      (node.height, node.highest_floor, node.lowest_ceiling) =
+        summary_of(node.left, node.observation, node.right)
+    }
+
+    return true
   }
+
+  false
 }
 
 // Returns the first observation of a tree that isn't empty, and a tree of the others.
@@ -411,7 +438,6 @@ fn balanced<K: Ordered + Copy + Owned, V: Ordered + Copy + Owned>(
   }
 }
 
-// Every node is made here, and none is edited, so what it records of its children can't go stale.
 fn joined<K: Ordered + Copy + Owned, V: Ordered + Copy + Owned>(
   take left: Tree<K, V>,
   take observation: Observation<K, V>,
@@ -434,11 +460,21 @@ fn joined<K: Ordered + Copy + Owned, V: Ordered + Copy + Owned>(
   claim result.count() == (old left).count() + 1 + (old right).count()
   claim result.height() == max((old left).height(), (old right).height()) + 1
 
-  height = max(left.height(), right.height()) + 1
-  highest_floor = higher(higher(left.highest_floor(), floor_of(observation)), right.highest_floor())
-  lowest_ceiling =
-    lower(left.lowest_ceiling(), lower(ceiling_of(observation), right.lowest_ceiling()))
+  (height, highest_floor, lowest_ceiling) = summary_of(left, observation, right)
   :branch(Node { left, observation, right, height, highest_floor, lowest_ceiling })
+}
+
+// Returns the height, the highest floor and the lowest ceiling of a node with these parts.
+inline fn summary_of<K: Ordered + Copy + Owned, V: Ordered + Copy + Owned>(
+  left: Tree<K, V>,
+  middle: Observation<K, V>,
+  right: Tree<K, V>,
+) -> (Size, V?, V?) {
+  (
+    max(left.height(), right.height()) + 1,
+    higher(higher(left.highest_floor(), floor_of(middle)), right.highest_floor()),
+    lower(left.lowest_ceiling(), lower(ceiling_of(middle), right.lowest_ceiling())),
+  )
 }
 
 fn Tree.parts(take self) -> (Tree<K, V>, Observation<K, V>, Tree<K, V>) {

@@ -39,7 +39,7 @@ test "a tree stays balanced as it shrinks" (keys: Numbers, picks: Numbers) {
   for added in left { tree = tree.adding(added) }
   for pick in picks.first_items(keys.size) {
     removed = left.remove(Int(pick) % left.size)
-    tree = tree.removing(removed)
+    expect tree.remove(removed) and not tree.remove(removed)
     expect checked_height(tree) == tree.height()
     expect not tree.has(removed) and left.all(kept => tree.has(kept))
   }
