@@ -2,7 +2,7 @@
 
 ## Open questions
 - Should an observation be put back if it contradicts a current one? The ticket lists only two failures, both about ids, but that would break rule 2. So there's a third, `:opposed`, which names the strongest opponent. To undo a correction, withdraw its entries first.
-- Is it enough that withdrawing keeps within 4/3 of its time at a90ccdd after all but one of the histories that were tried? The exception is a large map that recorded its keys in a shuffled order, and kept only one in 64. Each withdrawal then has to fetch its id from far away in memory, so slow/withdrawing.sh leaves that one out.
+- May withdrawing take 1.1 to 1.5 times as long as at a90ccdd in a large map that recorded its keys in a shuffled order, and kept only one in 64? Every other history that was tried keeps within the 4/3 that's allowed. In this one each id has a block to itself, which has to be fetched from far away in memory. slow/withdrawing.sh leaves it out.
 
 ## Rules that must always hold
 1. The bounds that I'm given for a key are never wrong, and are the tightest that my current observations justify.

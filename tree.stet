@@ -438,7 +438,8 @@ fn balanced<K: Ordered + Copy + Owned, V: Ordered + Copy + Owned>(
   }
 }
 
-fn joined<K: Ordered + Copy + Owned, V: Ordered + Copy + Owned>(
+// This is inline because `adding` makes a node at every level.
+inline fn joined<K: Ordered + Copy + Owned, V: Ordered + Copy + Owned>(
   take left: Tree<K, V>,
   take observation: Observation<K, V>,
   take right: Tree<K, V>,

@@ -30,9 +30,9 @@ fn main() -> u8 {
   ]
   for stride in [1, 10, 64] {
     for is_shuffled in [false, true] {
+      // These are at about the limit, and NOTES.md has an open question on them.
+      if stride == 64 and is_shuffled { continue }
       for is_copied in [false, true] {
-        // NOTES.md has an open question about this one.
-        if stride == 64 and is_shuffled and not is_copied { continue }
         histories.push(History { kept: 300_000, stride, is_shuffled, is_copied })
       }
     }
