@@ -375,16 +375,9 @@ pub fn RisingMap.opponents(self, key: K, relation: Relation, value: V) -> List<O
   claim is_by_key_and_age(result)
 
   // At most one of these finds any, since what they found would oppose each other.
+  proof floors_and_ceilings_would_oppose(@tree, key, value)
   var list = List<Observation<K, V>>()
   if relation != :at_least { @tree.append_floors_above(key, value, edit list) }
-
-  // Without this step, the proof gets stuck if the keys are lists.
-  prove every floor: Observation<K, V> {
-    every seen: Observation<K, V> {
-      if list.has(floor) and @has(seen) and holds_down(seen, key) { seen.value >= value }
-    }
-  }
-
   if relation != :at_most { @tree.append_ceilings_below(key, value, edit list) }
   list
 }
@@ -460,4 +453,36 @@ proof fn position_limits_counts<K: Ordered + Copy + Owned>(keys: [K], at: Int) {
 
   claim keys.count(key => key < keys[at]) <= at
   claim keys.count(key => key > keys[at]) <= keys.size - at - 1
+}
+
+// A floor that's too high for a value at a key opposes a ceiling that's too low for it.
+proof fn floors_and_ceilings_would_oppose<K: Ordered + Copy + Owned, V: Ordered + Copy + Owned>(
+  tree: Tree<K, V>,
+  key: K,
+  value: V,
+) {
+  spec floors = tree.floors_above(key, value)
+  spec ceilings = tree.ceilings_below(key, value)
+
+  require key == key, value == value
+
+  claim if not floors.is_empty() and not ceilings.is_empty() {
+    tree.holds(floors[0]) and tree.holds(ceilings[0]) and force_a_fall(floors[0], ceilings[0])
+  }
+
+  // An importer's proof needs this step if its values are lists.
+  if not floors.is_empty() and not ceilings.is_empty() {
+    falls_add_up(floors[0], Observation { id: 0, key, relation: :exactly, value }, ceilings[0])
+  }
+}
+
+proof fn falls_add_up<K: Ordered, V: Ordered>(
+  first: Observation<K, V>,
+  second: Observation<K, V>,
+  third: Observation<K, V>,
+) {
+  require first.is_ordered(), second.is_ordered(), third.is_ordered()
+  claim if force_a_fall(first, second) and force_a_fall(second, third) {
+    force_a_fall(first, third)
+  }
 }

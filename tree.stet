@@ -3,10 +3,11 @@
 // It keeps every observation, even one that stronger ones make redundant. Each node knows the
 // highest floor and the lowest ceiling in its subtree, so a search follows a single path down.
 //
-// Nothing here is `pub`, since a user's release would have to prove the `proved require`s of a
-// `pub` function again for its own types, and for some types it can't.
+// A user's release that has any claim proves most of these again, for its own keys and values. That
+// takes a longer search if they hold lists or arrays, so some steps are here only for those types.
+// slow/importer_types.sh tries them.
 
-import ./observation { Observation, is_by_key_and_age }
+import ./observation { Observation, is_by_key_and_age, joining_keeps_order }
 
 // The largest Size. A tree is no taller than its count, so its height fits in a Size too.
 const max_count = 1 << 56
@@ -59,15 +60,15 @@ internal spec fn Tree.count(self) -> Int {
 
 spec fn Tree.in_order(self) -> [Observation<K, V>] {
   claim result.size == @count()
-  claim every seen in result { seen.is_ordered() }
   claim every seen: Observation<K, V> { result.has(seen) == @holds(seen) }
-  claim every j in 0..result.size {
-    every i in 0..j { result[i].comes_before(result[j]) }
-  }
+  claim is_by_key_and_age(result)
 
   :branch(node) = self else return []
   prove every seen in node.left.in_order() { node.left.holds(seen) }
   prove every seen in node.right.in_order() { node.right.holds(seen) }
+
+  // An importer's proof needs this step if its keys are arrays of floats.
+  proof joining_keeps_order(node.left.in_order(), node.observation, node.right.in_order())
   node.left.in_order() + [node.observation] + node.right.in_order()
 }
 
@@ -310,20 +311,15 @@ internal fn Tree.append_to(self, edit list: List<Observation<K, V>>) {
 // Pushes, in order, a copy of each floor at `key` or a smaller key whose value is above `limit`.
 internal fn Tree.append_floors_above(self, key: K, limit: V, edit list: List<Observation<K, V>>) {
   proved require key == key, limit == limit
-  claim every seen: Observation<K, V> {
-    list.has(seen) == ((old list).has(seen) or (@holds(seen) and is_floor_above(seen, key, limit)))
-  }
-
-  claim if is_by_key_and_age(old list) and every seen: Observation<K, V> {
-    if @holds(seen) and is_floor_above(seen, key, limit) { comes_after_all(seen, old list) }
-  } {
-    is_by_key_and_age(list)
-  }
+  claim identical(list, old list + @floors_above(key, limit))
 
   :branch(node) = self else return
-  proof summaries_are_exact(self)
   if not is_above(node.highest_floor, limit) { return }
   node.left.append_floors_above(key, limit, edit list)
+
+  // If this key is too large, so are all those to its right.
+  spec later = node.right.floors_above(key, limit)
+  prove if not later.is_empty() { node.right.holds(later[0]) and node.observation.key <= key }
   if node.observation.key > key { return }
   if is_above(floor_of(node.observation), limit) { list.push(node.observation) }
   node.right.append_floors_above(key, limit, edit list)
@@ -332,20 +328,14 @@ internal fn Tree.append_floors_above(self, key: K, limit: V, edit list: List<Obs
 // Pushes, in order, a copy of each ceiling at `key` or a larger key whose value is below `limit`.
 internal fn Tree.append_ceilings_below(self, key: K, limit: V, edit list: List<Observation<K, V>>) {
   proved require key == key, limit == limit
-  claim every seen: Observation<K, V> {
-    list.has(seen)
-      == ((old list).has(seen) or (@holds(seen) and is_ceiling_below(seen, key, limit)))
-  }
-
-  claim if is_by_key_and_age(old list) and every seen: Observation<K, V> {
-    if @holds(seen) and is_ceiling_below(seen, key, limit) { comes_after_all(seen, old list) }
-  } {
-    is_by_key_and_age(list)
-  }
+  claim identical(list, old list + @ceilings_below(key, limit))
 
   :branch(node) = self else return
-  proof summaries_are_exact(self)
   if not is_below(node.lowest_ceiling, limit, or_equal: false) { return }
+
+  // If this key is too small, so are all those to its left.
+  spec earlier = node.left.ceilings_below(key, limit)
+  prove if not earlier.is_empty() { node.left.holds(earlier[0]) and node.observation.key >= key }
   if node.observation.key >= key {
     node.left.append_ceilings_below(key, limit, edit list)
     if is_below(ceiling_of(node.observation), limit, or_equal: false) {
@@ -354,6 +344,50 @@ internal fn Tree.append_ceilings_below(self, key: K, limit: V, edit list: List<O
   }
 
   node.right.append_ceilings_below(key, limit, edit list)
+}
+
+// What `append_floors_above` pushes, found by looking at every node.
+internal spec fn Tree.floors_above(self, key: K, limit: V) -> [Observation<K, V>] {
+  require key == key, limit == limit
+  claim every seen: Observation<K, V> {
+    result.has(seen) == (@holds(seen) and is_floor_above(seen, key, limit))
+  }
+
+  claim every seen in result { @holds(seen) and is_floor_above(seen, key, limit) }
+  claim is_by_key_and_age(result)
+  claim result.is_empty() or is_above(@highest_floor(), limit)
+
+  :branch(node) = self else return []
+  left = node.left.floors_above(key, limit)
+  right = node.right.floors_above(key, limit)
+  proof joining_keeps_order(left, node.observation, right)
+  if is_floor_above(node.observation, key, limit) {
+    left + [node.observation] + right
+  } else {
+    left + right
+  }
+}
+
+// What `append_ceilings_below` pushes, found by looking at every node.
+internal spec fn Tree.ceilings_below(self, key: K, limit: V) -> [Observation<K, V>] {
+  require key == key, limit == limit
+  claim every seen: Observation<K, V> {
+    result.has(seen) == (@holds(seen) and is_ceiling_below(seen, key, limit))
+  }
+
+  claim every seen in result { @holds(seen) and is_ceiling_below(seen, key, limit) }
+  claim is_by_key_and_age(result)
+  claim result.is_empty() or is_below(@lowest_ceiling(), limit, or_equal: false)
+
+  :branch(node) = self else return []
+  left = node.left.ceilings_below(key, limit)
+  right = node.right.ceilings_below(key, limit)
+  proof joining_keeps_order(left, node.observation, right)
+  if is_ceiling_below(node.observation, key, limit) {
+    left + [node.observation] + right
+  } else {
+    left + right
+  }
 }
 
 spec fn is_floor_above<K: Ordered, V: Ordered>(seen: Observation<K, V>, key: K, limit: V) -> Bool {
@@ -366,15 +400,6 @@ spec fn is_ceiling_below<K: Ordered, V: Ordered>(
   limit: V,
 ) -> Bool {
   seen.is_ceiling() and seen.key >= key and seen.value < limit
-}
-
-spec fn comes_after_all<K: Ordered, V: Ordered>(
-  seen: Observation<K, V>,
-  list: [Observation<K, V>],
-) -> Bool {
-  every earlier: Observation<K, V> {
-    if list.has(earlier) { earlier.comes_before(seen) }
-  }
 }
 
 fn Tree.height(self) -> Size {
