@@ -158,6 +158,8 @@ internal fn Tree.remove(edit self, removed: Observation<K, V>) -> Bool {
   claim result or identical(self, old self)
 
   if edit self is :branch(node) {
+    // An importer's proof needs this step if its keys are lists or arrays of floats.
+    proof only_one_part_can_hold(node, removed)
     if removed == node.observation {
       (left, _, right) = replace(edit self, :empty).parts()
       if right is :empty {
@@ -216,6 +218,9 @@ fn Tree.split_first(take self) -> (Observation<K, V>, Tree<K, V>) {
   (left, observation, right) = @parts()
   if left is :empty { return (observation, right) }
   (first, rest) = left.split_first()
+
+  // An importer's proof needs this step if its keys are lists of lists.
+  proof order_carries_on(:empty, first, observation, right)
   (first, balanced(rest, observation, right))
 }
 
@@ -558,6 +563,27 @@ proof fn summaries_are_exact<K: Ordered + Copy + Owned, V: Ordered + Copy + Owne
   if tree is :branch(node) {
     summaries_are_exact(node.left)
     summaries_are_exact(node.right)
+  }
+}
+
+// An observation can only be in the part of a node that a search for it goes to.
+proof fn only_one_part_can_hold<K: Ordered + Copy + Owned, V: Ordered + Copy + Owned>(
+  node: Node<K, V>,
+  sought: Observation<K, V>,
+) {
+  spec is_here = sought == node.observation
+  spec is_left = sought.comes_before(node.observation)
+
+  claim every seen: Observation<K, V> {
+    if node.observation == seen { (seen == sought) == is_here }
+  }
+
+  claim every seen: Observation<K, V> {
+    if node.left.holds(seen) and seen == sought { is_left and not is_here }
+  }
+
+  claim every seen: Observation<K, V> {
+    if node.right.holds(seen) and seen == sought { not is_left and not is_here }
   }
 }
 
