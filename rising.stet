@@ -399,10 +399,23 @@ fn RisingMap.opponent_of(self, added: Observation<K, V>) -> Observation<K, V>? {
   }
 
   if added.is_ceiling() and @tree.lower_bound(added.key) is some(lower) and added.value < lower {
+    // This floor opposes it, so no ceiling can. An importer's proof needs these steps, and those
+    // below, if its keys or values hold lists.
+    spec floor = @tree.first_floor(lower)
+    prove floor is some(named) and @has(named) and force_a_fall(named, added)
+    prove every seen: Observation<K, V> {
+      if @has(seen) { not force_a_fall(added, seen) }
+    } by {
+      if floor is some(named) and @has(seen) { falls_add_up(named, added, seen) }
+    }
+
     return @tree.first_floor(lower)
   }
 
   if added.is_floor() and @tree.upper_bound(added.key) is some(upper) and added.value > upper {
+    // This ceiling opposes it.
+    spec ceiling = @tree.last_ceiling(upper, or_equal: true)
+    prove ceiling is some(named) and @has(named) and force_a_fall(added, named)
     return @tree.last_ceiling(upper, or_equal: true)
   }
 
