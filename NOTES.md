@@ -12,7 +12,7 @@
 5. The key at which a target is first reached is inside the bracket that I'm given, and my observations justify no narrower one.
 6. I'm never sent to measure a key that can't narrow the bracket, and I'm always given one if any of my candidates can. Measuring it settles at least half of those in doubt.
 7. A call that I give no NaN always returns, unless it needs more ids than remain of the map's 2^56. A NaN is never recorded or put back, and never gets a bound, a bracket, a proposal or a list of opponents.
-8. Whatever my keys and values are, the package's proofs don't stop my release, unless a claim of mine relies on them.
+8. The package's proofs don't stop my release unless a claim of mine relies on them, with one limit. If my program has anything of its own to prove, then the package's claims on its types are proved again for my keys and values, and my release stops if the prover can't finish that. README.md lists types for which it can and can't. I can then use other types, move my proved code into a package of its own, or make my claims `tested`.
 9. A revision happens whole or not at all. After a failure the map is exactly as it was, and has used no ids.
 10. Overruling withdraws exactly the observations that oppose an entry, and I'm told of every one. Afterwards no two observations contradict each other.
 11. A list of opponents has every current observation that opposes, and no other.

@@ -177,10 +177,22 @@ The answers couldn't be tighter. Here a *curve* has a value at every key of its 
 - That NaN is refused inside a list.
 - That a failed revision doesn't change which of several equally strong opponents is named later. It may leave the tree in another shape.
 - That a revision which needs too many ids fails, and doesn't panic, if one of the three reasons applies.
-- That a program which adds the package has none of its claims to prove, unless one of its own relies on them (test/importer.sh).
+- Which programs can be released, as the next section describes (test/importer.sh, test/unrelated_claim.sh, test/hard_types.sh and slow/importer_types.sh).
 - The text of messages, and speed, including that a call takes logarithmic time. That memory doesn't grow with the number of withdrawals was measured by hand.
 
-Other types of key and value run the same generic code, but the proofs above aren't made for them. If a claim of yours relies on the map's, your `stet prove` proves those again for your types. That can run out of time for lists or arrays, as it does for `List<List<Int>>` and `[F64; 3]`. Make yours a `tested claim` then.
+Other types of key and value run the same generic code, but the proofs above aren't made for them.
+
+## When the package can stop your release
+A program that has nothing of its own to prove is released, whatever its keys and values are. Tests, `require`s and `tested claim`s don't count as something to prove.
+
+Once it has a `claim`, a `proved require`, a `prove` step or an `invariant`, even one that has nothing to do with the map, Stet proves some of this package's claims again for your keys and values. Those are the ones that keep a map sound, in the calls that you make, and any that your own claims rely on. That can take about a minute the first time. Your release stops exactly when the prover can't finish one of them, and the message then names a line in deps/. This is the price of letting your claims assume that any map they're given is sound.
+
+With every call and an unrelated claim, the prover finishes for the types in slow/importer_types.sh. They include numbers, Texts, tuples and records as keys and values, and `[F64; 3]`, `List<F64>` and `List<List<Int>>` as keys. It doesn't finish for `[F64; 3]` as values, for `List<List<F64>>` as keys, or for a record that holds a list of itself. Other mixtures of lists, arrays and floats may go either way, and `stet prove --thorough` tells you.
+
+If your release is stopped, do one of these:
+- Use a tuple or a record in place of the array or list, such as `(F64, F64, F64)`.
+- Move your proved code into a package of its own that doesn't use the map, and run `stet prove` there.
+- Make each of your claims a `tested claim`, and remove the other lines that need a proof.
 
 ## What's checked at run time
 Each of these is a panic:

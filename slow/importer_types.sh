@@ -55,7 +55,11 @@ END
 
 version='Version { major: 1, weight: 1.0, tags: ["rc"] }'
 
+check 'Int, Moment' '1, Moment.epoch()'
+check 'F64, F64' '1.0, 7.0'
 check 'Text, Text' '"a", "b"'
+check '(Int, F64, Text), (Int, F64, Text)' '(1, 1.0, "a"), (7, 7.0, "b")'
+check 'List<Text>, List<Text>' '["a"], ["b"]'
 check '(F64, F64, F64), (F64, F64, F64)' '(1.0, 2.0, 3.0), (1.0, 2.0, 3.0)'
 check 'Version, Version' "$version, $version"
 check '[u8; 16], List<Int>' '[1; 16], [1]'
