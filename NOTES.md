@@ -19,7 +19,7 @@
 12. Withdrawing an observation and putting it straight back leaves the same observations, bounds and brackets.
 13. Putting back adds that observation alone, uses no new id, and changes nothing unless it returns true.
 14. No two current observations share an id.
-15. A map's memory doesn't grow with the number of withdrawals.
+15. A map's memory is bounded by its current observations, however many have been withdrawn.
 
 ## Other rules
 - A target is reached at the first key whose value is at least the target.
