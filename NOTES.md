@@ -1,7 +1,6 @@
 # Notes
 
 ## Open questions
-- Should an observation be put back if it contradicts a current one? The ticket lists only two failures, both about ids, but that would break rule 2. So there's a third, `:opposed`, which names the strongest opponent. To undo a correction, withdraw its entries first.
 - May withdrawing take 1.1 to 1.5 times as long as at a90ccdd in a large map that recorded its keys in a shuffled order, and kept only one in 64? Every other history that was tried keeps within the 4/3 that's allowed. In this one each id has a block to itself, which has to be fetched from far away in memory. slow/withdrawing.sh leaves it out.
 
 ## Rules that must always hold

@@ -49,6 +49,8 @@ demo/main.stet is a longer program, which searches a log for a time. Build it wi
 
 An observation is a plain value, and doesn't know which map it came from. So it works on a copy of its map, but it also withdraws another map's observation whose id, key, relation and value are all the same. Every map numbers its own from 1, and a copy carries on from its original's count. So keep track of which map each is from, and if you go back to an earlier copy, drop the observations that you recorded since.
 
+A map can't be saved and loaded with its ids. You can save each observation's key, relation and value, and record them again in a new map. That restores the bounds, but may give them other ids, so withdraw the new observations and not those from before.
+
 Keys and values can be of any type that has `<` and owns its data, such as numbers, Moments, Texts or tuples. NaN has no place in the order, so giving one to `record`, `put_back`, `opponents`, `bounds`, `bracket`, `propose` or `is_in_doubt`, or in an entry to `revise`, panics, even inside a tuple. Check floats from outside first. A function that records in maps of different types can pass on the `Contradiction`, `RevisionError` or `PutBackError` of only one of them, and has to catch the others. Stet won't print a whole `Bounds`, `Bracket` or `Revision` that holds a Text or a list, so print its fields.
 
 `propose` sorts its candidates, `observations` copies everything, and `opponents` and `revise` take logarithmic time for each entry, withdrawal and observation returned. The other calls take time logarithmic in the number of observations. With a million Int observations, those took 0.2 to 0.8 microseconds for keys in order, and 2 to 4 for shuffled keys (test/million.stet). A small revision took up to 3 microseconds, and overruling the whole million took 1 to 2 seconds, and putting them back in a shuffled order 2 to 3 (test/big_revisions.stet). Values are copied at each level of the tree, so a very long one slows the calls around it. One Text of a megabyte, as the highest value, took `record` from 1 microsecond to 300.

@@ -225,6 +225,25 @@ test "a bad id is named before an opponent" {
   expect prices.put_back(too_low) fails :opposed(Observation { id: 5, .. })
 }
 
+test "an observation that a newer one opposes fails for its id first, and then for its opponent" {
+  var prices = Prices.new()
+  first = prices.record(1000, :exactly, 600)
+  expect first.id == 1 and prices.withdraw(first)
+  second = prices.record(1000, :exactly, 680)
+  expect prices.put_back(first) fails :opposed(Observation { id: 2, .. })
+  expect prices.put_back(Observation { ..first, id: 2 }) fails :id_in_use(2)
+  expect prices.put_back(Observation { ..first, id: 3 }) fails :unknown_id(3)
+  expect second.id == 2 and prices.observations() == [second]
+}
+
+test "recording a map's observations in a new one restores its bounds, but not its ids" {
+  saved = six_prices()
+  var loaded = Prices.new()
+  for seen in saved.observations() { _ = loaded.record(seen.key, seen.relation, seen.value) }
+  for grams in 0..=2250 by 250 { expect loaded.bounds(grams) == saved.bounds(grams) }
+  expect listed_ids(saved) == [1, 6, 2, 3, 4, 5] and listed_ids(loaded) == [1, 2, 3, 4, 5, 6]
+}
+
 test "a failed revision leaves the ids of its withdrawals in use" {
   var prices = six_prices()
   second = numbered([2])[0]
