@@ -45,21 +45,6 @@ internal proof fn joining_keeps_order<K: Ordered + Copy + Owned, V: Ordered + Co
   require every seen in left { seen.comes_before(middle) }
   require every seen in right { middle.comes_before(seen) }
   claim is_by_key_and_age(left + [middle] + right) and is_by_key_and_age(left + right)
-
-  prove every a in left {
-    every b in right { a.comes_before(b) }
-  } by {
-    order_is_transitive(a, middle, b)
-  }
-}
-
-proof fn order_is_transitive<K: Ordered, V: Ordered>(
-  a: Observation<K, V>,
-  b: Observation<K, V>,
-  c: Observation<K, V>,
-) {
-  require a.is_ordered(), b.is_ordered(), c.is_ordered(), a.comes_before(b), b.comes_before(c)
-  claim a.comes_before(c)
 }
 
 Observation<K: Shown, V: Shown> is Shown {

@@ -399,10 +399,12 @@ fn RisingMap.opponent_of(self, added: Observation<K, V>) -> Observation<K, V>? {
   }
 
   if added.is_ceiling() and @tree.lower_bound(added.key) is some(lower) and added.value < lower {
-    // This floor opposes it, so no ceiling can. An importer's proof needs these steps, and those
-    // below, if its keys or values hold lists.
     spec floor = @tree.first_floor(lower)
+
+    // This floor opposes it. An importer's proof needs these steps if its types hold lists.
     prove floor is some(named) and @has(named) and force_a_fall(named, added)
+
+    // So no ceiling can, since that would oppose the floor.
     prove every seen: Observation<K, V> {
       if @has(seen) { not force_a_fall(added, seen) }
     } by {
@@ -413,8 +415,9 @@ fn RisingMap.opponent_of(self, added: Observation<K, V>) -> Observation<K, V>? {
   }
 
   if added.is_floor() and @tree.upper_bound(added.key) is some(upper) and added.value > upper {
-    // This ceiling opposes it.
     spec ceiling = @tree.last_ceiling(upper, or_equal: true)
+
+    // Likewise, this ceiling opposes it.
     prove ceiling is some(named) and @has(named) and force_a_fall(added, named)
     return @tree.last_ceiling(upper, or_equal: true)
   }
