@@ -55,7 +55,7 @@ Keys and values can be of any type that has `<` and owns its data, such as numbe
 
 `propose` sorts its candidates, `observations` copies everything, and `opponents` and `revise` take logarithmic time for each entry, withdrawal and observation returned. The other calls take time logarithmic in the number of observations. With a million Int observations, those took 0.2 to 0.8 microseconds for keys in order, and 2 to 4 for shuffled keys (test/million.stet). A small revision took up to 3 microseconds, and overruling the whole million took 1 to 2 seconds, and putting them back in a shuffled order 2 to 3 (test/big_revisions.stet). Values are copied at each level of the tree, so a very long one slows the calls around it. One Text of a megabyte, as the highest value, took `record` from 1 microsecond to 300.
 
-A map's memory is bounded by its current observations, however many have been withdrawn. Withdrawals do leave gaps between the ids in use, which can cost up to 48 bytes more for each current observation. 200,000 Int observations take about 15 MB, or 24 MB if 63 others were recorded and withdrawn after each. More withdrawals than that add nothing (test/memory.stet).
+A map's memory is bounded by its current observations, however many have been withdrawn. Withdrawals do leave gaps between the ids in use, which can cost up to 48 bytes more for each current observation. 200,000 Int observations take about 15 MB, or 24 MB if 63 others were recorded and withdrawn after each. More withdrawals than that add nothing (test/memory.sh).
 
 ## Correcting a map
 When prices change, the new ones contradict the old. `opponents` shows all that's in the way, and `revise` makes the whole correction or none of it.
@@ -183,7 +183,7 @@ The answers couldn't be tighter. Here a *curve* has a value at every key of its 
 - That a revision which needs too many ids fails, and doesn't panic, if one of the three reasons applies.
 - Which programs can be released, as the next section describes (test/importer.sh, test/unrelated_claim.sh, test/hard_types.sh and slow/importer_types.sh).
 - The text of messages, and speed, including that a call takes logarithmic time. slow/withdrawing.sh times withdrawing against an earlier version.
-- That a map's memory is bounded by its current observations, and how many bytes that is (tests/memory.tests and test/memory.stet).
+- That a map's memory is bounded by its current observations, and how many bytes that is (tests/memory.tests and test/memory.sh).
 
 Other types of key and value run the same generic code, but the proofs above aren't made for them.
 

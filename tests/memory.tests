@@ -1,4 +1,4 @@
-// A copy allocates what its original holds, so copying measures a map. test/memory.stet measures a
+// A copy allocates what its original holds, so copying measures a map. test/memory.sh measures a
 // whole program, which would also show spare room that a copy leaves behind.
 
 import rising { Entry, Observation, RisingMap }
@@ -33,7 +33,7 @@ fn thinned(count: Int, gap: Int) -> Numbers {
   map
 }
 
-// The size of one block of ids depends on the build, so test/memory.stet checks it for a real one.
+// The size of one block of ids depends on the build, so test/memory.sh checks it for a real one.
 fn block_bytes() -> Int { extra_bytes(thinned(2, gap: 64)) }
 
 type Key = Int where 0 <= it < 20

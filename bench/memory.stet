@@ -1,13 +1,12 @@
 // Checks that the program's peak memory levels off, however many observations come and go.
+// test/memory.sh builds and runs it.
 
 import io
 import rising { RisingMap }
-import settings
 
 const count = 200_000
 const id_bytes = 48  // README.md says that withdrawals add at most this for each that stays.
 const tolerance_kb = 1_000_000 / 1024
-const status_file: Path = "/proc/self/status"
 
 data WrongSize { size: Int }
 data MemoryGrew { from_kb: Int, to_kb: Int }
@@ -22,7 +21,7 @@ fn peak_after(withdrawals: Int) -> Int {
   }
 
   if map.size != count { fail WrongSize { size: map.size } }
-  status = io.read_text(status_file)
+  status = io.read_text("/proc/self/status")
   line = status.lines().first_where(line => line.starts_with("VmHWM:")) else panic("no peak")
   peak = line.words().get(1)?.to_int() else panic("the peak isn't a number")
   Console.print("{withdrawals} withdrawals after each: {peak} KB")
@@ -34,10 +33,6 @@ fn check_growth(from_kb: Int, to_kb: Int, allowed_kb: Int) {
 }
 
 fn main() {
-  if not io.exists(status_file) {
-    return io.save(settings.path("SKIP_FILE") else return, "this system doesn't report peak memory")
-  }
-
   plain = peak_after(0)
   thinned = peak_after(63)
   check_growth(plain, thinned, allowed_kb: count * id_bytes / 1024)
