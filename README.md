@@ -188,9 +188,9 @@ The answers couldn't be tighter. Here a *curve* has a value at every key of its 
 Other types of key and value run the same generic code, but the proofs above aren't made for them.
 
 ## When the package can stop your release
-A program that has nothing of its own to prove is released, whatever its keys and values are. Tests, `require`s and `tested claim`s don't count as something to prove.
+A program that has nothing of its own to prove is released, whatever its keys and values are. Tests, `require`, `tested claim` and `claim never uses` don't count as something to prove.
 
-Once it has a `claim`, a `proved require`, a `prove` step or an `invariant`, even one that has nothing to do with the map, Stet proves some of this package's claims again for your keys and values. Those are the ones that keep a map sound, in the calls that you make, and any that your own claims rely on. That can take about a minute the first time. Your release stops exactly when the prover can't finish one of them, and the message then names a line in deps/. This is the price of letting your claims assume that any map they're given is sound.
+Once it has any other `claim`, a `proved require`, a `prove` step or an `invariant`, even one that has nothing to do with the map, Stet proves some of this package's claims again for your keys and values. Those are the ones that keep a map sound, in the calls that you make, and any that your own claims rely on. That can take about a minute the first time. Your release stops exactly when the prover can't finish one of them, and the message then names a line in deps/. This is the price of letting your claims assume that any map they're given is sound.
 
 With every call and an unrelated claim, the prover finishes for the types in slow/importer_types.sh. They include numbers, Texts, tuples and records as keys and values, and `[F64; 3]`, `List<F64>` and `List<List<Int>>` as keys. It doesn't finish for `[F64; 3]` as values, for `List<List<F64>>` as keys, or for a record that holds a list of itself. Other mixtures of lists, arrays and floats may go either way, and `stet prove --thorough` tells you.
 
