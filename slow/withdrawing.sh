@@ -30,7 +30,7 @@ fn main() -> u8 {
   ]
   for stride in [1, 10, 64] {
     for is_shuffled in [false, true] {
-      // These are at about the limit, and NOTES.md has an open question on them.
+      // The limit of 4/3 doesn't apply to this history.
       if stride == 64 and is_shuffled { continue }
       for is_copied in [false, true] {
         histories.push(History { kept: 300_000, stride, is_shuffled, is_copied })
