@@ -1,5 +1,5 @@
-// Compares revising and putting back with a plain list, which is searched from the start for every
-// question.
+// Compares finding opponents, revising and putting back with a plain list, which is searched from
+// the start for every question.
 
 import random
 import rising { Entry, Observation, OnConflict, Relation, RevisionError, RisingMap }
