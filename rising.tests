@@ -1,5 +1,6 @@
-import sim
-import tasks
+// Examples of recording, withdrawing, bounds, brackets and proposals, and of running out of ids.
+
+import ./tests/panics { panics }
 
 test "observations are listed by key, and then by age" {
   var prices = RisingMap<Int, Int>.new()
@@ -92,11 +93,12 @@ test "the opponent that's named is the strongest, and not the nearest or the new
   var prices = parcel_prices()
   _ = prices.record(900, :at_least, 400)
   _ = prices.record(1100, :at_most, 950)
-  expect refusal(prices, 1000, 0) == "it contradicts observation 1: exactly 420 at 500"
-  expect refusal(prices, 1000, 9999) == "it contradicts observation 2: exactly 900 at 2000"
+  expect record_failure(prices, 1000, 0) == "it contradicts observation 1: exactly 420 at 500"
+  expect record_failure(prices, 1000, 9999) == "it contradicts observation 2: exactly 900 at 2000"
 }
 
-fn refusal(take map: RisingMap<Int, Int>, key: Int, value: Int) -> Text {
+// Returns the message of a failure to record an exact value.
+fn record_failure(take map: RisingMap<Int, Int>, key: Int, value: Int) -> Text {
   _ = map.record(key, :exactly, value) catch e { return "{e}" }
   "accepted"
 }
@@ -109,7 +111,7 @@ test "a redundant observation takes effect when the stronger one is withdrawn" {
   expect prices.bounds(800).lower == 420 and prices.bounds(400).upper == 420
   expect prices.withdraw(strong)
   expect prices.bounds(800).lower == 300 and prices.bounds(400).upper == 450
-  expect refusal(prices, 900, 299) == "it contradicts observation 1: at least 300 at 800"
+  expect record_failure(prices, 900, 299) == "it contradicts observation 1: at least 300 at 800"
 }
 
 test "withdrawing twice doesn't take away someone else's equal observation" {
@@ -210,95 +212,9 @@ test "following the proposals finds the first of 127 keys in 7 measurements" {
   expect map.bracket(1).no_later_than == keys.get(first)
 }
 
-test "NaN has no place in the order, so it's a caller's mistake" {
-  sim.allow_panics(5)
-  nan = 0.0 / 0.0
-  expect panics(() => {
-    var map = RisingMap<F64, F64>.new()
-    _ = map.record(nan, :exactly, 1.0) catch _ {}
-  })
-
-  expect panics(() => {
-    var map = RisingMap<F64, F64>.new()
-    _ = map.record(1.0, :exactly, nan) catch _ {}
-  })
-
-  expect panics(() => { _ = RisingMap<F64, F64>.new().bounds(nan) })
-  expect panics(() => { _ = RisingMap<F64, F64>.new().bracket(nan) })
-  expect panics(() => { _ = RisingMap<F64, F64>.new().propose(1.0, [nan]) })
-}
-
-test "one NaN among the candidates is refused, wherever it is" {
-  sim.allow_panics(1)
-  var map = RisingMap<F64, F64>.new()
-  _ = map.record(1.0, :exactly, 10.0)
-  _ = map.record(4.0, :exactly, 40.0)
-  var candidates: List<F64> = [0.0, 2.0, 5.0]
-  expect map.propose(20.0, candidates) == 2.0
-  candidates.insert(each(0..=3), 0.0 / 0.0)
-  expect panics(() => { _ = map.propose(20.0, candidates) })
-}
-
-test "NaN is refused by each call, even inside a tuple or a list" {
-  sim.allow_panics(52)
-  nan = 0.0 / 0.0
-  expect_refused(1.0, nan)
-  expect_refused((1.0, 1), (nan, 1))
-
-  // Ordering these would stop at their first parts, and never meet the NaN.
-  expect_refused((1, 1.0), (2, nan))
-  expect_refused<List<F64>>([1.0, 1.0], [2.0, nan])
-}
-
-fn expect_refused<T: Ordered + Copy + Owned>(good: T, bad: T) {
-  var map = RisingMap<T, T>.new()
-  seen = map.record(good, :exactly, good) catch _ { panic("the map was empty") }
-  for (key, value) in [(bad, good), (good, bad)] {
-    expect panics(() => {
-      var scratch = copy map
-      _ = scratch.record(key, :exactly, value) catch _ {}
-    })
-
-    expect panics(() => {
-      var scratch = copy map
-      _ = scratch.put_back(Observation { ..seen, key, value }) catch _ {}
-    })
-
-    expect panics(() => { _ = map.opponents(key, :exactly, value) })
-    expect panics(() => {
-      var scratch = copy map
-      _ = scratch.revise([], [Entry { key, relation: :exactly, value }], :overrule) catch _ {}
-    })
-  }
-
-  expect panics(() => { _ = map.bounds(bad) })
-  expect panics(() => { _ = map.bracket(bad) })
-  expect panics(() => { _ = map.bracket(good).is_in_doubt(bad) })
-  expect panics(() => { _ = map.propose(bad, []) })
-  expect panics(() => { _ = map.propose(good, [good, bad]) })
-
-  // An observation that was built by hand around a NaN just isn't current.
-  for made_up in [Observation { ..seen, key: bad }, Observation { ..seen, value: bad }] {
-    expect not map.has(made_up) and not map.withdraw(made_up)
-    expect map.revise([made_up], [], :refuse) fails :not_current(_)
-  }
-
-  expect map.observations() == [seen]
-}
-
-test "putting back NaN panics before its id is looked at" {
-  sim.allow_panics(1)
-  made_up = Observation<F64, F64> { id: 1, key: 1.0, relation: :exactly, value: 1.5 }
-  var map = RisingMap<F64, F64>.new()
-  expect map.put_back(made_up) fails :unknown_id(1)
-  expect panics(() => {
-    var scratch = copy map
-    _ = scratch.put_back(Observation { ..made_up, value: 0.0 / 0.0 }) catch _ {}
-  })
-}
+// No caller could get this far, so these two set the last id by hand.
 
 test "a map that has used its last id can do everything but record" {
-  sim.allow_panics(1)
   var prices = RisingMap { ..parcel_prices(), last_id: max_id - 1 }
   last = prices.record(1000, :exactly, 600)
   expect last.id == max_id and prices.bounds(1000).lower == 600
@@ -310,25 +226,7 @@ test "a map that has used its last id can do everything but record" {
   })
 }
 
-test "NaN in an entry panics, even if the revision would fail before it came to that entry" {
-  sim.allow_panics(1)
-  choice = each(OnConflict.all)
-  stale = Observation<F64, F64> { id: 1, key: 1.0, relation: :exactly, value: 1.0 }
-  withdrawals = List.filled(each(0, 1), stale)
-  entries = [(1.0, 5.0), (2.0, 4.0), (3.0, 0.0 / 0.0)].map(((key, value)) => Entry {
-    key,
-    relation: :exactly,
-    value,
-  })
-
-  expect panics(() => {
-    var map = RisingMap<F64, F64>.new()
-    _ = map.revise(withdrawals, entries, choice) catch _ {}
-  })
-}
-
 test "a revision runs out of ids only if it would otherwise succeed" {
-  sim.allow_panics(1)
   var prices = RisingMap { ..parcel_prices(), last_id: max_id - 2 }
   choice = each(OnConflict.all)
   fits = Entry<Int, Int> { key: 1000, relation: :exactly, value: 600 }
@@ -344,9 +242,4 @@ test "a revision runs out of ids only if it would otherwise succeed" {
   expect prices.revise(recorded, [fits], choice) fails :not_current(_)
   expect prices.revise([], [fits, too_low], choice) fails :entries_contradict(1, 0)
   expect prices.revise([], [too_low], :refuse) fails :opposed(0, _)
-}
-
-fn panics(call: fn()) -> Bool {
-  tasks.isolated(call) catch _ { return true }
-  false
 }
