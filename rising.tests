@@ -61,6 +61,18 @@ test "keys and values can be of any ordered type, and at its limits" {
   expect wide.bounds(0) == Bounds { lower: Int.min_value(), upper: Int.max_value() }
 }
 
+test "a type's own limits aren't knowledge" {
+  var map = RisingMap<u8, u8>.new()
+  expect map.bounds(0) == Bounds<u8> { lower: none, upper: none }
+  expect map.propose(0, [3, 1, 2]) == 2
+  _ = map.record(4, :exactly, 10)
+  _ = map.record(5, :exactly, 20)
+  expect map.bounds(0) == Bounds<u8> { lower: none, upper: 10 }
+  expect map.bounds(255) == Bounds<u8> { lower: 20, upper: none }
+  expect map.bracket(15) == Bracket<u8> { after: 4, no_later_than: 5 }
+  expect map.propose(15, [4, 5]) is none
+}
+
 test "a value that would fall is refused, and its opponent is named" {
   var prices = parcel_prices()
   [small, large] = prices.observations() else panic("two were recorded")
@@ -192,6 +204,10 @@ test "the proposal is the middle one of the candidates that are in doubt" {
   expect prices.propose(600, [600, 600, 600, 600, 700, 800]) == 700
   expect prices.propose(600, [700, 600]) == 600
   expect prices.propose(901, [100, 3000]) == 3000
+}
+
+test "the two zeros count as one candidate" {
+  expect RisingMap<F64, F64>.new().propose(1.0, [0.0, 2.0, -0.0, 1.0]) == 1.0
 }
 
 test "nothing is proposed when no candidate can help" {

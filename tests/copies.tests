@@ -2,6 +2,18 @@
 
 import ./prices { Prices, listed_ids, six_prices }
 
+test "a map and its copy give the same id to different observations" {
+  var original = six_prices()
+  var trial = copy original
+  ours = original.record(3000, :exactly, 950)
+  theirs = trial.record(3000, :exactly, 990)
+  expect ours.id == 7 and theirs.id == 7
+  expect not original.withdraw(theirs)
+  expect original.put_back(theirs) fails :id_in_use(7)
+  expect original.bounds(3000).lower == 950 and original.bounds(3000).upper == 950
+  expect trial.bounds(3000).lower == 990 and trial.bounds(3000).upper == 990
+}
+
 test "recording a map's observations in a new one restores its bounds, but not its ids" {
   saved = six_prices()
   var loaded = Prices.new()

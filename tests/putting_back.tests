@@ -47,6 +47,19 @@ test "a mistyped correction is undone by withdrawing it, and putting back what i
   expect prices.record(3000, :exactly, 950).id == 8
 }
 
+test "undoing a revision doesn't bring back what was withdrawn before it" {
+  var prices = six_prices()
+  first = numbered([1])[0]
+  revision = prices.revise([first], [entry(:exactly, 950, 1500)], :overrule)
+  expect revision.recorded.map(seen => seen.id) == [7] and revision.overruled == numbered([5])
+  expect prices.withdraw(revision.recorded[0]) and prices.put_back(revision.overruled[0])
+  expect listed_ids(prices) == [6, 2, 3, 4, 5]
+  expect prices.bounds(500).lower is none and prices.bounds(500).upper == 600
+  expect prices.put_back(first)
+  expect listed_ids(prices) == [1, 6, 2, 3, 4, 5]
+  expect prices.bounds(500).lower == 420 and prices.bounds(500).upper == 420
+}
+
 test "an observation can be put back beside a newer one that says the same" {
   var prices = six_prices()
   second = numbered([2])[0]
@@ -107,6 +120,19 @@ test "an observation can't be put back once its key has been given another value
   expect second.id == 2 and prices.observations() == [second]
 }
 
+test "putting back names the strongest opponent that's left, until there's none" {
+  var prices = six_prices()
+  first = numbered([1])[0]
+  expect prices.withdraw(first)
+  weaker = prices.record(600, :at_most, 400)
+  stronger = prices.record(700, :at_most, 300)
+  expect weaker.id == 7 and stronger.id == 8
+  expect put_back_failure(prices, first) == "it contradicts observation 8: at most 300 at 700"
+  expect prices.withdraw(stronger)
+  expect prices.put_back(first) fails :opposed(Observation { id: 7, .. })
+  expect prices.withdraw(weaker) and prices.put_back(first)
+}
+
 test "putting back fails for an unknown id, then for an id in use, and then for an opponent" {
   var prices = six_prices()
   too_low = Observation<Int, Int> { id: 1, key: 3000, relation: :exactly, value: 0 }
@@ -118,4 +144,20 @@ test "putting back fails for an unknown id, then for an id in use, and then for 
   // The id that's in use may be the opponent's own.
   expect prices.put_back(Observation { ..too_low, id: 5 }) fails :id_in_use(5)
   expect prices.observations() == numbered([6, 2, 3, 4, 5])
+}
+
+test "in a long run of withdrawals, just the ids that are still withdrawn are free" {
+  var map = RisingMap<Int, Int>.new()
+  all = List.filled_by(20_000, at => map.record(at + 1, :exactly, at + 1))
+  for n in 16_000..=17_000 { expect map.withdraw(all[n - 1]) }
+  expect map.size == 18_999
+  expect map.bounds(16_500).lower == 15_999 and map.bounds(16_500).upper == 17_001
+  expect map.put_back(all[16_384 - 1])
+  expect map.bounds(16_500).lower == 16_384 and map.bounds(16_500).upper == 17_001
+
+  zero = Observation<Int, Int> { id: 16_383, key: 0, relation: :exactly, value: 0 }
+  expect map.put_back(Observation { ..zero, id: 16_384 }) fails :id_in_use(16_384)
+  expect map.put_back(Observation { ..zero, id: 17_001 }) fails :id_in_use(17_001)
+  expect map.put_back(zero)
+  expect map.record(20_001, :exactly, 20_001).id == 20_001
 }
