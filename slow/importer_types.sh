@@ -2,49 +2,18 @@
 # Proves a program that makes every call and has one unrelated claim, for each shape of key and
 # value that README.md says is released. Run it from the project's top. It takes some minutes.
 set -eu
+. test/support/program.sh
 
-package=$PWD
-program=$(mktemp -d)
-trap 'rm -rf "$program"' EXIT
-cd "$program"
-stet new . tool empty > /dev/null
-stet add "$package" local/rising > /dev/null
+version_type='
+pub data Version { major: Int, weight: F64, tags: List<Text> }
+Version is Ordered'
+version='Version { major: 1, weight: 1.0, tags: ["rc"] }'
 
 status=0
 
 # Takes the types of the key and the value, and an example of each.
 check() {
-  cat > src/main.stet <<END
-import local/rising { Entry, RisingMap }
-
-pub data Version { major: Int, weight: F64, tags: List<Text> }
-Version is Ordered
-
-fn main() {
-  use_every_call<$1>($2)
-  Console.print("{half(10)}")
-}
-
-fn half(n: Size) -> Int {
-  claim result <= n
-
-  n / 2
-}
-
-fn use_every_call<K: Ordered + Copy + Owned, V: Ordered + Copy + Owned>(key: K, value: V) {
-  var map = RisingMap<K, V>.new()
-  seen = map.record(key, :exactly, value) catch e { e.opposing }
-  _ = map.has(seen)
-  _ = map.bounds(key)
-  _ = map.bracket(value).is_in_doubt(key)
-  _ = map.propose(value, [key])
-  _ = map.observations()
-  _ = map.opponents(key, :exactly, value)
-  _ = map.revise([seen], [Entry { key, relation: :exactly, value }], :overrule) catch _ {}
-  _ = map.withdraw(seen)
-  _ = map.put_back(seen) catch _ { false }
-}
-END
+  write_program "map = use_every_call<$1>($2)" "$version_type" "$half" "$use_every_call"
   if stet prove --thorough > proof.txt 2>&1; then
     echo "$1: ok"
   else
@@ -52,8 +21,6 @@ END
     status=1
   fi
 }
-
-version='Version { major: 1, weight: 1.0, tags: ["rc"] }'
 
 check 'Int, Moment' '1, Moment.epoch()'
 check 'F64, F64' '1.0, 7.0'

@@ -2,21 +2,16 @@
 # Times withdrawing against the package at a90ccdd, which kept no set of ids, and fails if it takes
 # more than 4/3 as long. Run it from the project's top. It takes some minutes.
 set -eu
+. test/support/program.sh
 
-package=$PWD
-work=$(mktemp -d)
-trap 'rm -rf "$work"' EXIT
-mkdir "$work/baseline" "$work/program"
-git archive a90ccdd | tar -x -C "$work/baseline"
-cd "$work/program"
-stet new . tool empty > /dev/null
+mkdir "$work/baseline"
+git -C "$package" archive a90ccdd | tar -x -C "$work/baseline"
 stet add "$work/baseline" baseline/rising > /dev/null
-stet add "$package" current/rising > /dev/null
 
 cat > src/main.stet <<'END'
 import random
 import baseline/rising as baseline
-import current/rising as current
+import local/rising as current
 
 type Baseline = baseline.RisingMap<Int, Int>
 type Current = current.RisingMap<Int, Int>

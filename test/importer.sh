@@ -2,13 +2,7 @@
 # Adds the package to a new program, as a user would. Generic code is proved again for a user's
 # types, so only this shows whether they can ship it.
 set -eu
-
-package=$PWD
-program=$(mktemp -d)
-trap 'rm -rf "$program"' EXIT
-cd "$program"
-stet new . tool empty > /dev/null
-stet add "$package" local/rising > /dev/null
+. test/support/program.sh
 
 # Proves the program, and says whether that took any of the package's claims.
 proves_our_claims() {
@@ -17,30 +11,16 @@ proves_our_claims() {
 }
 
 # A program that claims nothing has none of our claims to prove, so no type can stop its release.
-# This one makes every call.
-cat > src/main.stet <<'END'
-import local/rising { Entry, RisingMap }
+cat > src/main.stet <<END
+import local/rising { RisingMap }
 
 data Version { major: Int, minor: Int, patch: Int, tags: List<Text> }
 Version is Ordered
 
 fn main() {
-  use_every_call(Version { major: 1, minor: 0, patch: 0, tags: ["rc"] }, 7)
+  _ = use_every_call(Version { major: 1, minor: 0, patch: 0, tags: ["rc"] }, 7)
 }
-
-fn use_every_call<K: Ordered + Copy + Owned, V: Ordered + Copy + Owned>(key: K, value: V) {
-  var map = RisingMap<K, V>.new()
-  seen = map.record(key, :exactly, value) catch e { e.opposing }
-  _ = map.has(seen)
-  _ = map.bounds(key)
-  _ = map.bracket(value).is_in_doubt(key)
-  _ = map.propose(value, [key])
-  _ = map.observations()
-  _ = map.opponents(key, :exactly, value)
-  _ = map.revise([seen], [Entry { key, relation: :exactly, value }], :overrule) catch _ {}
-  _ = map.withdraw(seen)
-  _ = map.put_back(seen) catch _ { false }
-}
+$use_every_call
 END
 if proves_our_claims; then
   echo "A program that claims nothing had to prove those claims."
