@@ -204,3 +204,18 @@ Each of these is a panic:
 - A key, a value, a target or a candidate that holds NaN, unless it's in an observation that you look for or withdraw.
 - Recording in a map that has already accepted 2^56 observations, or a revision that would succeed but for going past that number.
 - Running out of stack, in a call that recurses down a tree.
+
+## Working on the package
+Run `stet test` as you work. A change is ready when `stet prove --thorough` and `stet test --thorough --scripts` pass. Each kind of check has its own place.
+
+| Place | What goes there | What runs it |
+|-|-|-|
+| Beside the code | Claims about one call or one type. | `stet prove` |
+| proved.stet and curves.stet | Laws that span several calls, and the types that everything is proved for. | `stet prove` |
+| rising.tests, tree.tests and ids.tests | Each module's own tests, which can see its private names. | `stet test` |
+| tests/ | Tests that use the package as an importer does, with a file for each topic or model. | `stet test` |
+| test/ | Scripts for what only a built program shows, such as a release, memory or a million observations. | `stet test --scripts` |
+| slow/ | Scripts that take minutes. | You do, from this folder, after changing a claim, a proof or `withdraw`. |
+| bench/ | Programs that have to be measured in an optimized build. | A script in test/ |
+
+The scripts that import the package share test/support/program.sh. A new call needs a line there, and a case in proved.stet's `Call`.
