@@ -1,17 +1,19 @@
 // The set of ids that a map's current observations have.
 //
-// Ids are given out in order, so they're kept in blocks of 64, with a bit for each. The blocks form
-// a tree, in which a search follows the digits of a block's number until it meets that block. So
-// the tree needs no balancing, and no call ever has to rebuild it, as it would a hash table. A
-// block is dropped with its last id, so there are never more blocks than ids.
+// Ids are given out in order, so they're kept in blocks, with a bit for each. The blocks form a
+// tree, in which a search follows the digits of a block's number until it meets that block. So the
+// tree needs no balancing, and no call ever has to rebuild it, as it would a hash table. A block is
+// dropped with its last id, so there are never more blocks than ids.
 
-// The base of those digits. With 2, the tree is so deep that withdrawing scattered ids is slow.
+// One for each bit of a u64.
+const ids_per_block = 64
+
+// The base of a block number's digits. With 2, the tree is so deep that withdrawing scattered ids
+// is slow.
 const base = 4
 
-// A search takes the lowest digits first, which spreads the blocks evenly. But in a long number it
-// saves the lowest three for later, so that each run of this many blocks shares a branch. A copy
-// lays out a branch's blocks side by side, so going through the ids in order then stays in cache.
-const run = base * base * base
+// A run is this many consecutive blocks, whose numbers differ only in their lowest three digits.
+const blocks_per_run = base * base * base
 
 // One block, and the sets below it. The block numbered n is numbered `rest_of(n)` within
 // `below[digit_of(n)]`.
@@ -37,33 +39,51 @@ internal fn IdSet.new() -> IdSet {
   IdSet { block: 0, bits: 0, below: [:empty; base] }
 }
 
-internal fn IdSet.has(self, id: Size) -> Bool { (@bits_of(id / 64) & bit_of(id)) != 0 }
+internal fn IdSet.has(self, id: Size) -> Bool { (@bits_of(block_of(id)) & bit_of(id)) != 0 }
 
 internal fn IdSet.add(edit self, id: Size) {
   claim every other: Size { @has(other) == ((old self).has(other) or other == id) }
 
-  @set_bits(id / 64, bit_of(id))
+  @set_bits(block_of(id), bit_of(id))
 }
 
 internal fn IdSet.remove(edit self, id: Size) {
   claim every other: Size { @has(other) == ((old self).has(other) and other != id) }
 
-  @clear_bits(id / 64, bit_of(id))
+  @clear_bits(block_of(id), bit_of(id))
 }
 
-fn bit_of(id: Size) -> u64 { u64(1) << (id % 64) }
+fn block_of(id: Size) -> Size { id / ids_per_block }
 
+fn bit_of(id: Size) -> u64 { u64(1) << (id % ids_per_block) }
+
+// Each step of a search takes one digit out of a block's number. That digit chooses the branch, and
+// the digits that are left are the block's number within that branch.
+//
+// Taking the lowest digit would spread the blocks evenly, but would put neighbors far apart. So as
+// long as a number has more than four digits, the step takes the fourth lowest, and leaves the
+// lowest three for later. A whole run then goes the same way. A copy lays out a branch's blocks
+// side by side, so going through the ids in order stays in cache.
+//
+// In base 4, a search for block 123012 takes 3 and leaves 12012, and then takes 2 and leaves 1012.
+// From there on it takes the lowest digit, so it goes by 2, 1, 0 and 1.
+
+// Returns the digit that the next step takes.
 fn digit_of(block: Size) -> Size {
-  if block < run * base { block % base } else { block / run % base }
+  if block < blocks_per_run * base { block % base } else { block / blocks_per_run % base }
 }
 
+// Returns the number with that digit taken out, and the digits above it moved down a place.
 fn rest_of(block: Size) -> Size {
-  if block < run * base { block / base } else { block / (run * base) * run + block % run }
+  if block < blocks_per_run * base { return block / base }
+  block / (blocks_per_run * base) * blocks_per_run + block % blocks_per_run
 }
 
-// Undoes those two.
+// Puts the digit back, for a block that moves up out of a branch. So for any block,
+// `with_digit(rest_of(block), digit_of(block)) == block`.
 fn with_digit(rest: Size, digit: Size) -> Int {
-  if rest < run { rest * base + digit } else { (rest / run * base + digit) * run + rest % run }
+  if rest < blocks_per_run { return rest * base + digit }
+  (rest / blocks_per_run * base + digit) * blocks_per_run + rest % blocks_per_run
 }
 
 fn IdSet.bits_of(self, block: Size) -> u64 {

@@ -15,9 +15,18 @@ fn IdSet.depth(self) -> Int {
   1 + (@below.map(subset => if subset is :branch(set) { set.depth() } else { 0 }).max() else 0)
 }
 
+test "a search takes a long number's fourth digit, and a short one's lowest" {
+  var block = Size("123012".parse_digits(base) else panic("those are digits"))
+  for (digit, rest) in [(3, "12012"), (2, "1012"), (2, "101"), (1, "10"), (0, "1"), (1, "0")] {
+    expect digit_of(block) == digit and rest_of(block).to_radix(base, 1) == rest
+    expect with_digit(rest_of(block), digit_of(block)) == block
+    block = rest_of(block)
+  }
+}
+
 test "a set of ids agrees with a hash set, and keeps only the blocks that have an id" {
   // With the longest stride, the blocks' numbers differ only in their highest digits.
-  stride = each(1, 23, 64, 1000, 64 * run, 1 << 48)
+  stride = each(1, 23, ids_per_block, 1000, ids_per_block * blocks_per_run, 1 << 48)
   var rng = random.new(1), ids = IdSet.new(), model = Set<Int>()
   for chance_of_adding in [0.9, 0.5, 0.0, 0.5] {
     for _ in 0..1500 {
@@ -33,15 +42,15 @@ test "a set of ids agrees with a hash set, and keeps only the blocks that have a
     }
 
     for n in 0..=256 { expect ids.has(n * stride) == model.has(n * stride) }
-    expect ids.checked_blocks() == Set.of(model.map(id => id / 64)).size
+    expect ids.checked_blocks() == Set.of(model.map(id => id / ids_per_block)).size
   }
 }
 
 test "consecutive ids make a shallow tree, which is gone once they're removed" {
   var ids = IdSet.new()
-  for id in 0..64 * 256 { ids.add(id) }
+  for id in 0..ids_per_block * 256 { ids.add(id) }
   expect ids.checked_blocks() == 256 and ids.depth() == 5
-  for id in 0..64 * 256 { ids.remove(id) }
+  for id in 0..ids_per_block * 256 { ids.remove(id) }
   expect ids.checked_blocks() == 0 and ids.depth() == 1
 }
 
@@ -54,11 +63,14 @@ fn IdSet.path_to(self, block: Size) -> List<Int> {
 
 test "blocks that follow each other are close together in a large tree, which is still shallow" {
   var ids = IdSet.new()
-  for block in 0..16_384 { ids.add(block * 64) }
+  for block in 0..16_384 { ids.add(block * ids_per_block) }
   expect ids.checked_blocks() == 16_384 and ids.depth() <= 8
 
-  // There are 64 branches at this depth, and a run of blocks keeps to one of them.
-  branches = Set.of(List.filled_by(run, i => copy ids.path_to(12_800 + i).first_items(3)))
+  // There are 64 branches three steps down, and a run of blocks keeps to one of them. This run was
+  // added late, when the places nearer the top were taken, so each of its paths is that long.
+  first_block = 200 * blocks_per_run
+  paths = List.filled_by(blocks_per_run, i => ids.path_to(first_block + i))
+  branches = Set.of(paths.map(path => copy path.first_items(3)))
   expect branches.size == 1
 }
 
