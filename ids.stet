@@ -1,9 +1,13 @@
-// The set of ids that a map's current observations have.
+// The limit on ids, and the set of those that a map's current observations have.
 //
 // Ids are given out in order, so they're kept in blocks, with a bit for each. The blocks form a
 // tree, in which a search follows the digits of a block's number until it meets that block. So the
 // tree needs no balancing, and no call ever has to rebuild it, as it would a hash table. A block is
 // dropped with its last id, so there are never more blocks than ids.
+
+// The largest Size. At ten million observations a second, the ids last for over 200 years. Each
+// observation has its own, so this also limits a tree's count, and with it its height.
+internal const max_id = 1 << 56
 
 // One for each bit of a u64.
 const ids_per_block = 64
@@ -24,10 +28,10 @@ internal type IdSet { block: Size, bits: u64, below: [Subset; base] }
   }
   // No block is kept twice.
   claim @below[digit_of(@block)].bits_of(rest_of(@block)) == 0
-  // A block's number still fits when it moves up.
+  // A block's number is still a Size when it moves up.
   claim every digit in 0..base {
     every block: Size {
-      if @below[digit].bits_of(block) != 0 { with_digit(block, digit) < 1 << 56 }
+      if @below[digit].bits_of(block) != 0 { with_digit(block, digit) < max_id }
     }
   }
 
@@ -95,7 +99,7 @@ fn Subset.bits_of(self, block: Size) -> u64 {
 }
 
 fn IdSet.set_bits(edit self, block: Size, bits: u64) {
-  proved require bits != 0, block < 1 << 56
+  proved require bits != 0, block < max_id
   claim @bits_of(block) == ((old self).bits_of(block) | bits)
   claim every other: Size {
     other == block or @bits_of(other) == (old self).bits_of(other)
@@ -112,7 +116,7 @@ fn IdSet.set_bits(edit self, block: Size, bits: u64) {
 }
 
 fn Subset.set_bits(edit self, block: Size, bits: u64) {
-  proved require bits != 0, block < 1 << 56
+  proved require bits != 0, block < max_id
   claim @bits_of(block) == ((old self).bits_of(block) | bits)
   claim every other: Size {
     other == block or @bits_of(other) == (old self).bits_of(other)

@@ -4,7 +4,7 @@ pub module
 
 part revision
 
-import ./ids { IdSet }
+import ./ids { IdSet, max_id }
 import ./observation { is_by_key_and_age }
 import ./tree { Tree, a_free_id_leaves_room }
 
@@ -54,9 +54,6 @@ PutBackError<K: Shown, V: Shown> is Shown {
     }
   }
 }
-
-// The largest Size. At ten million observations a second, the ids last for over 200 years.
-const max_id = 1 << 56
 
 pub type RisingMap<K: Ordered + Copy + Owned, V: Ordered + Copy + Owned> {
   tree: Tree<K, V>,
@@ -164,6 +161,7 @@ fn RisingMap.insert(edit self, take added: Observation<K, V>) {
 
 // This is the one panic that proved.stet allows a valid call, so its caller has to justify it.
 internal fn out_of_ids(last_id: Size, needed: Size) -> never {
+  // This is the number that users are promised. It's written out, so that it checks `max_id`.
   proved require last_id + needed > 1 << 56
 
   panic("a map can't accept more than 2^56 observations")

@@ -7,10 +7,8 @@
 // takes a longer search if they hold lists or arrays, so some steps are here only for those types.
 // slow/importer_types.sh tries them.
 
+import ./ids { max_id }
 import ./observation { Observation, is_by_key_and_age, joining_keeps_order }
-
-// The largest Size. A tree is no taller than its count, so its height fits in a Size too.
-const max_count = 1 << 56
 
 internal type Tree<K: Ordered + Copy + Owned, V: Ordered + Copy + Owned> =
   | empty
@@ -92,7 +90,7 @@ internal fn Tree.adding(take self, take added: Observation<K, V>) -> Tree<K, V> 
     if @holds(seen) { seen.id != added.id }
   }
 
-  proved require added.is_ordered(), @count() < max_count
+  proved require added.is_ordered(), @count() < max_id
   claim every seen: Observation<K, V> {
     result.holds(seen) == ((old self).holds(seen) or seen == old added)
   }
@@ -143,7 +141,7 @@ internal fn Tree.find(self, sought: Observation<K, V>) -> Observation<K, V>? {
 // Takes out an observation, and returns whether it was there. It edits the nodes above that one in
 // place, which is much faster than making them again.
 internal fn Tree.remove(edit self, removed: Observation<K, V>) -> Bool {
-  proved require @count() <= max_count
+  proved require @count() <= max_id
   claim result == (old self).holds(removed)
   claim every seen: Observation<K, V> {
     @holds(seen) == ((old self).holds(seen) and seen != removed)
@@ -198,7 +196,7 @@ internal fn Tree.remove(edit self, removed: Observation<K, V>) -> Bool {
 
 // Returns the first observation of a tree that isn't empty, and a tree of the others.
 fn Tree.split_first(take self) -> (Observation<K, V>, Tree<K, V>) {
-  proved require self is :branch(_), @count() <= max_count
+  proved require self is :branch(_), @count() <= max_id
   claim every seen: Observation<K, V> {
     (old self).holds(seen) == (seen == result.0 or result.1.holds(seen))
   }
@@ -429,7 +427,7 @@ fn balanced<K: Ordered + Copy + Owned, V: Ordered + Copy + Owned>(
   spec gap = ((old left).height() - (old right).height()).abs()
 
   proved require are_in_order(left, middle, right), gap <= 2
-  proved require left.count() + right.count() < max_count
+  proved require left.count() + right.count() < max_id
   claim every seen: Observation<K, V> {
     result.holds(seen) == ((old left).holds(seen) or seen == old middle or (old right).holds(seen))
   }
@@ -476,7 +474,7 @@ inline fn joined<K: Ordered + Copy + Owned, V: Ordered + Copy + Owned>(
 ) -> Tree<K, V> {
   proved require are_in_order(left, observation, right)
   proved require (left.height() - right.height()).abs() <= 1
-  proved require left.count() + right.count() < max_count
+  proved require left.count() + right.count() < max_id
   claim every seen: Observation<K, V> {
     result.holds(seen)
       == ((old left).holds(seen) or seen == old observation or (old right).holds(seen))
