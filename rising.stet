@@ -287,7 +287,7 @@ pub fn RisingMap.bracket(self, target: V) -> Bracket<K> {
   }
 
   Bracket {
-    after: @tree.last_ceiling(target, or_equal: false)?.key,
+    after: @tree.last_ceiling(:below, target)?.key,
     no_later_than: @tree.first_floor(target)?.key,
   }
 }
@@ -417,11 +417,11 @@ fn RisingMap.opponent_of(self, added: Observation<K, V>) -> Observation<K, V>? {
   }
 
   if added.is_floor() and @tree.upper_bound(added.key) is some(upper) and added.value > upper {
-    spec ceiling = @tree.last_ceiling(upper, or_equal: true)
+    spec ceiling = @tree.last_ceiling(:at_most, upper)
 
     // Likewise, this ceiling opposes it.
     prove ceiling is some(named) and @has(named) and force_a_fall(added, named)
-    return @tree.last_ceiling(upper, or_equal: true)
+    return @tree.last_ceiling(:at_most, upper)
   }
 
   none

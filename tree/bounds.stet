@@ -25,7 +25,7 @@ internal fn Tree.lower_bound(self, key: K) -> V? {
 internal fn Tree.upper_bound(self, key: K) -> V? {
   proved require key == key
   claim every seen: Observation<K, V> {
-    if @holds(seen) and seen.is_ceiling() and seen.key >= key { is_below(result, seen.value, true) }
+    if @holds(seen) and seen.is_ceiling() and seen.key >= key { is_at_most(result, seen.value) }
   }
 
   claim if result is some(bound) {
@@ -59,24 +59,35 @@ internal fn Tree.first_floor(self, limit: V) -> Observation<K, V>? {
   node.right.first_floor(limit)
 }
 
-// Returns the last ceiling whose value is below `limit`, or equal to it if that's allowed.
-internal fn Tree.last_ceiling(self, limit: V, or_equal: Bool) -> Observation<K, V>? {
+// A bracket needs the last ceiling that's below its target, and a refusal the last that's at most
+// its bound. Both need a floor that's at least the limit, so floors have no such choice.
+internal type Comparison = below | at_most
+
+fn Comparison.accepts<V: Ordered>(self, ceiling: V?, limit: V) -> Bool {
+  match self {
+    :below => is_below(ceiling, limit)
+    :at_most => is_at_most(ceiling, limit)
+  }
+}
+
+// Returns the last ceiling whose value is below `limit`, or at most `limit`.
+internal fn Tree.last_ceiling(self, comparison: Comparison, limit: V) -> Observation<K, V>? {
   claim if result is some(found) {
-    @holds(found) and is_below(ceiling_of(found), limit, or_equal)
+    @holds(found) and comparison.accepts(ceiling_of(found), limit)
   }
 
   claim every seen: Observation<K, V> {
-    if @holds(seen) and is_below(ceiling_of(seen), limit, or_equal) {
+    if @holds(seen) and comparison.accepts(ceiling_of(seen), limit) {
       result is some(found) and found.key >= seen.key
     }
   }
 
   :branch(node) = self else return none
   proof summaries_are_exact(node.right)
-  if is_below(node.right.lowest_ceiling(), limit, or_equal) {
-    return node.right.last_ceiling(limit, or_equal)
+  if comparison.accepts(node.right.lowest_ceiling(), limit) {
+    return node.right.last_ceiling(comparison, limit)
   }
 
-  if is_below(ceiling_of(node.observation), limit, or_equal) { return node.observation }
-  node.left.last_ceiling(limit, or_equal)
+  if comparison.accepts(ceiling_of(node.observation), limit) { return node.observation }
+  node.left.last_ceiling(comparison, limit)
 }

@@ -11,7 +11,7 @@ proof fn summaries_are_exact<K: Ordered + Copy + Owned, V: Ordered + Copy + Owne
   }
 
   claim every seen: Observation<K, V> {
-    if tree.holds(seen) and seen.is_ceiling() { is_below(tree.lowest_ceiling(), seen.value, true) }
+    if tree.holds(seen) and seen.is_ceiling() { is_at_most(tree.lowest_ceiling(), seen.value) }
   }
 
   claim if tree.highest_floor() is some(value) {

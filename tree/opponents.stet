@@ -25,16 +25,14 @@ internal fn Tree.append_ceilings_below(self, key: K, limit: V, edit list: List<O
   claim identical(list, old list + @ceilings_below(key, limit))
 
   :branch(node) = self else return
-  if not is_below(node.lowest_ceiling, limit, or_equal: false) { return }
+  if not is_below(node.lowest_ceiling, limit) { return }
 
   // If this key is too small, so are all those to its left.
   spec earlier = node.left.ceilings_below(key, limit)
   prove if not earlier.is_empty() { node.left.holds(earlier[0]) and node.observation.key >= key }
   if node.observation.key >= key {
     node.left.append_ceilings_below(key, limit, edit list)
-    if is_below(ceiling_of(node.observation), limit, or_equal: false) {
-      list.push(node.observation)
-    }
+    if is_below(ceiling_of(node.observation), limit) { list.push(node.observation) }
   }
 
   node.right.append_ceilings_below(key, limit, edit list)

@@ -87,7 +87,7 @@ internal spec fn Tree.ceilings_below(self, key: K, limit: V) -> [Observation<K, 
 
   claim every seen in result { @holds(seen) and is_ceiling_below(seen, key, limit) }
   claim is_by_key_and_age(result)
-  claim result.is_empty() or is_below(@lowest_ceiling(), limit, or_equal: false)
+  claim result.is_empty() or is_below(@lowest_ceiling(), limit)
 
   :branch(node) = self else return []
   left = node.left.ceilings_below(key, limit)

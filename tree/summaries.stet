@@ -48,6 +48,8 @@ fn is_at_least<V: Ordered>(floor: V?, limit: V) -> Bool { floor is some(value) a
 
 fn is_above<V: Ordered>(floor: V?, limit: V) -> Bool { floor is some(value) and value > limit }
 
-fn is_below<V: Ordered>(ceiling: V?, limit: V, or_equal: Bool) -> Bool {
-  ceiling is some(value) and (value < limit or (or_equal and value == limit))
+fn is_at_most<V: Ordered>(ceiling: V?, limit: V) -> Bool {
+  ceiling is some(value) and value <= limit
 }
+
+fn is_below<V: Ordered>(ceiling: V?, limit: V) -> Bool { ceiling is some(value) and value < limit }
