@@ -106,43 +106,55 @@ internal fn Tree.remove(edit self, removed: Observation<K, V>) -> Bool {
   claim 0 <= (old self).height() - @height() <= 1
   claim result or identical(self, old self)
 
-  if edit self is :branch(node) {
-    // An importer's proof needs this step if its keys are lists or arrays of floats.
-    proof only_one_part_can_hold(node, removed)
-    if removed == node.observation {
-      (left, _, right) = replace(edit self, :empty).parts()
-      if right is :empty {
-        self = left
-      } else {
-        (successor, rest) = right.split_first()
-        self = balanced(left, successor, rest)
-      }
+  :branch(node) = edit self else return false
 
-      return true
-    }
-
-    was_held = if removed.comes_before(node.observation) {
-      node.left.remove(removed)
-    } else {
-      node.right.remove(removed)
-    }
-
-    if not was_held { return false }
-    if (node.left.height() - node.right.height()).abs() > 1 {
-      self = balanced(
-        replace(edit node.left, :empty),
-        node.observation,
-        replace(edit node.right, :empty),
-      )
-    } else {
-      (node.height, node.highest_floor, node.lowest_ceiling) =
-        summary_of(node.left, node.observation, node.right)
-    }
-
+  // An importer's proof needs this step if its keys are lists or arrays of floats.
+  proof only_one_part_can_hold(node, removed)
+  if removed == node.observation {
+    self = replace(edit self, :empty).without_top()
     return true
   }
 
-  false
+  was_held = if removed.comes_before(node.observation) {
+    node.left.remove(removed)
+  } else {
+    node.right.remove(removed)
+  }
+
+  if not was_held { return false }
+
+  // The node's claims don't hold again until one of these is done, so no helper can be given it.
+  if are_level(node.left, node.right) {
+    (node.height, node.highest_floor, node.lowest_ceiling) =
+      summary_of(node.left, node.observation, node.right)
+  } else {
+    self =
+      balanced(replace(edit node.left, :empty), node.observation, replace(edit node.right, :empty))
+  }
+
+  true
+}
+
+// Returns a tree without the observation at its top, whose place goes to the next one in order.
+inline fn Tree.without_top(take self) -> Tree<K, V> {
+  proved require self is :branch(_), @count() <= max_id
+  claim if (old self) is :branch(node) {
+    every seen: Observation<K, V> {
+      result.holds(seen) == (node.left.holds(seen) or node.right.holds(seen))
+    }
+  }
+
+  claim every seen: Observation<K, V> {
+    if result.stores(seen) { (old self).stores(seen) }
+  }
+
+  claim result.count() == (old self).count() - 1
+  claim 0 <= (old self).height() - result.height() <= 1
+
+  (left, _, right) = @parts()
+  if right is :empty { return left }
+  (successor, rest) = right.split_first()
+  balanced(left, successor, rest)
 }
 
 // Returns the first observation of a tree that isn't empty, and a tree of the others.

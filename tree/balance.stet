@@ -2,6 +2,14 @@
 
 part of tree
 
+// Whether two trees are near enough in height to be the sides of a node.
+fn are_level<K: Ordered + Copy + Owned, V: Ordered + Copy + Owned>(
+  left: Tree<K, V>,
+  right: Tree<K, V>,
+) -> Bool {
+  (left.height() - right.height()).abs() <= 1
+}
+
 // Joins two trees whose heights differ by at most 2, and rotates them if it's as much as that.
 fn balanced<K: Ordered + Copy + Owned, V: Ordered + Copy + Owned>(
   take left: Tree<K, V>,
