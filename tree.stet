@@ -75,7 +75,11 @@ internal fn Tree.has(self, sought: Observation<K, V>) -> Bool {
   if sought.comes_before(node.observation) { node.left.has(sought) } else { node.right.has(sought) }
 }
 
-// Returns the tree's own observation that equals `sought`.
+// Returns the tree's own observation that equals `sought`, which may have the other sign of a zero.
+//
+// `has` makes the same search, but doesn't call this. It would be slower, even if this lent the
+// observation and didn't copy it. And nearly every claim is written with `has`, so their proofs
+// would all have to deal with `stores` too, which makes them much longer searches.
 internal fn Tree.find(self, sought: Observation<K, V>) -> Observation<K, V>? {
   claim (result is not none) == @holds(sought)
   claim if result is some(found) { found == sought and @stores(found) }
