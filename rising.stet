@@ -2,7 +2,7 @@
 
 pub module
 
-part revision
+part revision, rising/specs, rising/lemmas
 
 import ./ids { IdSet, max_id }
 import ./observation { is_by_key_and_age }
@@ -425,82 +425,4 @@ fn RisingMap.opponent_of(self, added: Observation<K, V>) -> Observation<K, V>? {
   }
 
   none
-}
-
-// The claims above are written in these terms, which are never compiled.
-
-// Whether an observation shows that the value at `key` is at least its own.
-pub spec fn holds_up<K: Ordered, V>(seen: Observation<K, V>, key: K) -> Bool {
-  seen.relation != :at_most and seen.key <= key
-}
-
-// Whether an observation shows that the value at `key` is at most its own.
-pub spec fn holds_down<K: Ordered, V>(seen: Observation<K, V>, key: K) -> Bool {
-  seen.relation != :at_least and seen.key >= key
-}
-
-pub spec fn RisingMap.has_given_out(self, id: Int) -> Bool { 1 <= id <= @last_id }
-
-// Whether each current observation was in an earlier map too, down to the sign of a zero.
-pub spec fn RisingMap.is_part_of(self, earlier: RisingMap<K, V>) -> Bool {
-  every seen: Observation<K, V> {
-    if @tree.stores(seen) { earlier.tree.stores(seen) }
-  }
-}
-
-// Whether both could only be true if the value fell on the way from the first to the second.
-pub spec fn force_a_fall<K: Ordered, V: Ordered>(
-  first: Observation<K, V>,
-  second: Observation<K, V>,
-) -> Bool {
-  holds_up(first, second.key) and holds_down(second, first.key) and first.value > second.value
-}
-
-pub spec fn are_opposed<K: Ordered, V: Ordered>(
-  a: Observation<K, V>,
-  b: Observation<K, V>,
-) -> Bool {
-  force_a_fall(a, b) or force_a_fall(b, a)
-}
-
-proof fn position_limits_counts<K: Ordered + Copy + Owned>(keys: [K], at: Int) {
-  require 0 <= at < keys.size
-  require every j in 0..keys.size {
-    every i in 0..j { keys[i] < keys[j] }
-  }
-
-  claim keys.count(key => key < keys[at]) <= at
-  claim keys.count(key => key > keys[at]) <= keys.size - at - 1
-}
-
-// A floor that's too high for a value at a key opposes a ceiling that's too low for it.
-proof fn floors_and_ceilings_would_oppose<K: Ordered + Copy + Owned, V: Ordered + Copy + Owned>(
-  tree: Tree<K, V>,
-  key: K,
-  value: V,
-) {
-  spec floors = tree.floors_above(key, value)
-  spec ceilings = tree.ceilings_below(key, value)
-
-  require key == key, value == value
-
-  claim if not floors.is_empty() and not ceilings.is_empty() {
-    tree.holds(floors[0]) and tree.holds(ceilings[0]) and force_a_fall(floors[0], ceilings[0])
-  }
-
-  // An importer's proof needs this step if its values are lists.
-  if not floors.is_empty() and not ceilings.is_empty() {
-    falls_add_up(floors[0], Observation { id: 0, key, relation: :exactly, value }, ceilings[0])
-  }
-}
-
-proof fn falls_add_up<K: Ordered, V: Ordered>(
-  first: Observation<K, V>,
-  second: Observation<K, V>,
-  third: Observation<K, V>,
-) {
-  require first.is_ordered(), second.is_ordered(), third.is_ordered()
-  claim if force_a_fall(first, second) and force_a_fall(second, third) {
-    force_a_fall(first, third)
-  }
 }
