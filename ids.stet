@@ -1,9 +1,13 @@
-// The limit on ids, and the set of those that a map's current observations have.
+// The range of ids, and the set of those that a map's current observations have.
 //
 // Ids are given out in order, so they're kept in blocks, with a bit for each. The blocks form a
 // tree, in which a search follows the digits of a block's number until it meets that block. So the
 // tree needs no balancing, and no call ever has to rebuild it, as it would a hash table. A block is
 // dropped with its last id, so there are never more blocks than ids.
+
+// The id of an observation that has only been offered, and has none of its own yet. Real ids start
+// at 1. It's just a placeholder, since ids play no part in which observations oppose each other.
+internal const no_id = 0
 
 // The largest Size. At ten million observations a second, the ids last for over 200 years. Each
 // observation has its own, so this also limits a tree's count, and with it its height.

@@ -5,6 +5,7 @@
 
 part curves
 
+import ./ids { no_id }
 import ./rising { Bounds, Bracket, Entry, Observation, OnConflict, Relation, RisingMap }
 
 // The real values, at whichever keys exist.
@@ -99,7 +100,8 @@ fn the_truth_is_never_overruled<K: Ordered + Copy + Owned, V: Ordered + Copy + O
   truth: Truth<K, V>,
   entries: [Entry<K, V>],
 ) -> Bool {
-  spec are_true = never_falls(truth) and every entry in entries { is_true(entry.with_id(0), truth) }
+  spec are_true = never_falls(truth)
+    and every entry in entries { is_true(entry.with_id(no_id), truth) }
 
   claim if are_true { result }
   claim every seen: Observation<K, V> {

@@ -192,7 +192,13 @@ fn RisingMap.first_opposed(self, entries: [Entry<K, V>]) -> (Int, Observation<K,
   for position, entry in entries {
     invariant @admits([], entries, position)
 
-    offered = Observation { id: 0, key: entry.key, relation: entry.relation, value: entry.value }
+    offered = Observation {
+      id: no_id,
+      key: entry.key,
+      relation: entry.relation,
+      value: entry.value,
+    }
+
     if @opponent_of(offered) is some(opposing) { return (position, opposing) }
   }
 

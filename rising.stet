@@ -4,7 +4,7 @@ pub module
 
 part revision, rising/specs, rising/lemmas
 
-import ./ids { IdSet, max_id }
+import ./ids { IdSet, max_id, no_id }
 import ./observation { is_by_key_and_age }
 import ./tree { Tree, a_free_id_leaves_room }
 
@@ -105,7 +105,7 @@ pub fn RisingMap.record(
 ) -> Observation<K, V> fails Contradiction<K, V> {
   require key == key and value == value, "a key or a value can't be NaN"
 
-  spec offered = Observation { id: 0, key: old key, relation, value: old value }
+  spec offered = Observation { id: no_id, key: old key, relation, value: old value }
 
   // It's refused only by a current observation that really opposes it, and then nothing changes.
   claim if fails Contradiction { opposing } { @has(opposing) and are_opposed(offered, opposing) }
@@ -368,7 +368,7 @@ pub fn RisingMap.observations(self) -> List<Observation<K, V>> {
 pub fn RisingMap.opponents(self, key: K, relation: Relation, value: V) -> List<Observation<K, V>> {
   require key == key and value == value, "a key or a value can't be NaN"
 
-  spec offered = Observation { id: 0, key, relation, value }
+  spec offered = Observation { id: no_id, key, relation, value }
 
   claim every seen: Observation<K, V> {
     result.has(seen) == (@has(seen) and are_opposed(offered, seen))

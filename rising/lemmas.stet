@@ -30,7 +30,7 @@ proof fn floors_and_ceilings_would_oppose<K: Ordered + Copy + Owned, V: Ordered 
 
   // An importer's proof needs this step if its values are lists.
   if not floors.is_empty() and not ceilings.is_empty() {
-    falls_add_up(floors[0], Observation { id: 0, key, relation: :exactly, value }, ceilings[0])
+    falls_add_up(floors[0], Observation { id: no_id, key, relation: :exactly, value }, ceilings[0])
   }
 }
 

@@ -67,7 +67,7 @@ pub spec fn opposes_any<K: Ordered + Copy + Owned, V: Ordered + Copy + Owned>(
   entries: [Entry<K, V>],
   count: Int,
 ) -> Bool {
-  any i in 0..entries.size { i < count and are_opposed(entries[i].with_id(0), seen) }
+  any i in 0..entries.size { i < count and are_opposed(entries[i].with_id(no_id), seen) }
 }
 
 // Whether no two of the first `count` entries contradict each other.
@@ -78,7 +78,7 @@ pub spec fn agree<K: Ordered + Copy + Owned, V: Ordered + Copy + Owned>(
   every j in 0..entries.size {
     every i in 0..j {
       if j < count {
-        not are_opposed(entries[j].with_id(0), entries[i].with_id(0))
+        not are_opposed(entries[j].with_id(no_id), entries[i].with_id(no_id))
       }
     }
   }
@@ -104,11 +104,11 @@ pub spec fn is_first_contradiction<K: Ordered + Copy + Owned, V: Ordered + Copy 
   earlier: Int,
 ) -> Bool {
   if not (0 <= earlier < position < entries.size) { return false }
-  offered = entries[position].with_id(0)
-  named = entries[earlier].with_id(0)
+  offered = entries[position].with_id(no_id)
+  named = entries[earlier].with_id(no_id)
   agree(entries, position)
     and are_opposed(offered, named)
-    and every i in 0..position { not is_stronger(entries[i].with_id(0), named, offered) }
+    and every i in 0..position { not is_stronger(entries[i].with_id(no_id), named, offered) }
 }
 
 // Whether the entry at `position` is the first that's opposed by an observation that the map keeps,
@@ -121,7 +121,7 @@ pub spec fn RisingMap.is_first_opposed(
   named: Observation<K, V>,
 ) -> Bool {
   if not (0 <= position < entries.size) { return false }
-  offered = entries[position].with_id(0)
+  offered = entries[position].with_id(no_id)
   @admits(withdrawals, entries, position)
     and @keeps(named, withdrawals)
     and are_opposed(offered, named)
