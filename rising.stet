@@ -114,13 +114,7 @@ pub fn RisingMap.record(
   // No other observation opposes it more strongly than the one that's named.
   claim if fails Contradiction { opposing } {
     every seen: Observation<K, V> {
-      if @has(seen) and force_a_fall(seen, offered) { seen.value <= opposing.value }
-    }
-  }
-
-  claim if fails Contradiction { opposing } {
-    every seen: Observation<K, V> {
-      if @has(seen) and force_a_fall(offered, seen) { seen.value >= opposing.value }
+      if @has(seen) { not is_stronger(seen, opposing, offered) }
     }
   }
 
@@ -333,15 +327,20 @@ fn keys_in_doubt<K: Ordered + Copy + Owned>(bracket: Bracket<K>, candidates: [K]
 
   var keys = candidates.filter(key => bracket.is_in_doubt(key))
   keys.sort()
+
+  // Sorting puts the keys in order.
   prove every j in 0..keys.size {
     every i in 0..j { keys[i] <= keys[j] }
   }
 
   keys.dedup()
+
+  // Dropping repeats makes this another list, so its order has to be shown again, from the first's.
   prove every j in 0..keys.size {
     every i in 0..j { keys[i] <= keys[j] }
   }
 
+  // No two neighbors are equal now, so each key is less than the next.
   prove every j in 1..keys.size { keys[j - 1] != keys[j] }
   prove every j in 1..keys.size { keys[j - 1] < keys[j] }
   keys
@@ -350,12 +349,7 @@ fn keys_in_doubt<K: Ordered + Copy + Owned>(bracket: Bracket<K>, candidates: [K]
 // Returns the current observations in order of key, and those at one key from oldest to newest.
 pub fn RisingMap.observations(self) -> List<Observation<K, V>> {
   claim every seen: Observation<K, V> { result.has(seen) == @has(seen) }
-  claim every j in 0..result.size {
-    every i in 0..j {
-      (result[i].key, result[i].id) < (result[j].key, result[j].id)
-    }
-  }
-
+  claim is_by_key_and_age(result)
   claim result.size == @size
 
   var list = List<Observation<K, V>>()
@@ -384,43 +378,24 @@ pub fn RisingMap.opponents(self, key: K, relation: Relation, value: V) -> List<O
   list
 }
 
-// Returns an observation that sets a bound which `added` breaks, if it breaks one.
+// Returns the strongest opponent of `added`, if it has any. That's one which sets the bound that it
+// breaks.
 fn RisingMap.opponent_of(self, added: Observation<K, V>) -> Observation<K, V>? {
   proved require added.is_ordered()
   claim if result is some(named) { @has(named) and are_opposed(added, named) }
   claim every seen: Observation<K, V> {
-    if @has(seen) and force_a_fall(seen, added) {
-      result is some(named) and seen.value <= named.value
-    }
-  }
-
-  claim every seen: Observation<K, V> {
-    if @has(seen) and force_a_fall(added, seen) {
-      result is some(named) and seen.value >= named.value
+    if @has(seen) and are_opposed(added, seen) {
+      result is some(named) and not is_stronger(seen, named, added)
     }
   }
 
   if added.is_ceiling() and @tree.lower_bound(added.key) is some(lower) and added.value < lower {
-    spec floor = @tree.first_floor(lower)
-
-    // This floor opposes it. An importer's proof needs these steps if its types hold lists.
-    prove floor is some(named) and @has(named) and force_a_fall(named, added)
-
-    // So no ceiling can, since that would oppose the floor.
-    prove every seen: Observation<K, V> {
-      if @has(seen) { not force_a_fall(added, seen) }
-    } by {
-      if floor is some(named) and @has(seen) { falls_add_up(named, added, seen) }
-    }
-
+    proof only_floors_oppose(self, added, lower)
     return @tree.first_floor(lower)
   }
 
   if added.is_floor() and @tree.upper_bound(added.key) is some(upper) and added.value > upper {
-    spec ceiling = @tree.last_ceiling(:at_most, upper)
-
-    // Likewise, this ceiling opposes it.
-    prove ceiling is some(named) and @has(named) and force_a_fall(added, named)
+    proof last_ceiling_opposes(self, added, upper)
     return @tree.last_ceiling(:at_most, upper)
   }
 

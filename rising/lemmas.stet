@@ -13,6 +13,74 @@ proof fn position_limits_counts<K: Ordered + Copy + Owned>(keys: [K], at: Int) {
   claim keys.count(key => key > keys[at]) <= keys.size - at - 1
 }
 
+// If `added` breaks a lower bound, the first floor that sets that bound opposes it. So no ceiling
+// can, since that would oppose the floor. An importer's proof needs this if its types hold lists.
+proof fn only_floors_oppose<K: Ordered + Copy + Owned, V: Ordered + Copy + Owned>(
+  map: RisingMap<K, V>,
+  added: Observation<K, V>,
+  lower: V,
+) {
+  spec floor = map.tree.first_floor(lower)
+
+  require added.is_ordered(), added.is_ceiling(), added.value < lower
+  require map.tree.lower_bound(added.key) is some(bound) and identical(bound, lower)
+
+  claim floor is some(named) and map.has(named) and force_a_fall(named, added)
+  claim every seen: Observation<K, V> {
+    if map.has(seen) { not force_a_fall(added, seen) }
+  } by {
+    if floor is some(named) and map.has(seen) { falls_add_up(named, added, seen) }
+  }
+
+  // Some floor sets the bound, and the first is no weaker. This step is for lists of lists.
+  prove every seen: Observation<K, V> {
+    if map.has(seen) and holds_up(seen, added.key) and seen.value == lower {
+      floor is some(named) and force_a_fall(named, added)
+    }
+  } by {
+    if floor is some(named) and map.has(seen) { a_stronger_one_opposes_too(added, seen, named) }
+  }
+}
+
+// Likewise, if it breaks an upper bound, the last ceiling that sets that bound opposes it.
+proof fn last_ceiling_opposes<K: Ordered + Copy + Owned, V: Ordered + Copy + Owned>(
+  map: RisingMap<K, V>,
+  added: Observation<K, V>,
+  upper: V,
+) {
+  spec ceiling = map.tree.last_ceiling(:at_most, upper)
+
+  require added.is_ordered(), added.is_floor(), added.value > upper
+  require map.tree.upper_bound(added.key) is some(bound) and identical(bound, upper)
+
+  claim ceiling is some(named) and map.has(named) and force_a_fall(added, named)
+
+  // Some ceiling sets the bound, and the last is no weaker. This step is for lists of lists.
+  prove every seen: Observation<K, V> {
+    if map.has(seen) and holds_down(seen, added.key) and seen.value == upper {
+      ceiling is some(named) and force_a_fall(added, named)
+    }
+  } by {
+    if ceiling is some(named) and map.has(seen) { a_stronger_one_opposes_too(added, seen, named) }
+  }
+}
+
+// If `seen` opposes `added`, so does one that's no weaker, and that reaches at least as far.
+proof fn a_stronger_one_opposes_too<K: Ordered, V: Ordered>(
+  added: Observation<K, V>,
+  seen: Observation<K, V>,
+  named: Observation<K, V>,
+) {
+  require added.is_ordered(), seen.is_ordered(), named.is_ordered()
+  claim if force_a_fall(seen, added) and holds_up(named, seen.key) and named.value >= seen.value {
+    force_a_fall(named, added)
+  }
+
+  claim if force_a_fall(added, seen) and holds_down(named, seen.key) and named.value <= seen.value {
+    force_a_fall(added, named)
+  }
+}
+
 // A floor that's too high for a value at a key opposes a ceiling that's too low for it.
 proof fn floors_and_ceilings_would_oppose<K: Ordered + Copy + Owned, V: Ordered + Copy + Owned>(
   tree: Tree<K, V>,
