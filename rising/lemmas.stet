@@ -14,7 +14,7 @@ proof fn position_limits_counts<K: Ordered + Copy + Owned>(keys: [K], at: Int) {
 }
 
 // If `added` breaks a lower bound, the first floor that sets that bound opposes it. So no ceiling
-// can, since that would oppose the floor. An importer's proof needs this if its types hold lists.
+// can, since that would oppose the floor.
 proof fn only_floors_oppose<K: Ordered + Copy + Owned, V: Ordered + Copy + Owned>(
   map: RisingMap<K, V>,
   added: Observation<K, V>,
