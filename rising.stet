@@ -391,15 +391,17 @@ fn RisingMap.opponent_of(self, added: Observation<K, V>) -> Observation<K, V>? {
 
   if added.is_ceiling() and @tree.lower_bound(added.key) is some(lower) and added.value < lower {
     // An importer's proof needs this step if its types hold lists.
-    proof only_floors_oppose(self, added, lower)
+    proof first_floor_is_strongest(self, added, lower)
     return @tree.first_floor(lower)
   }
 
   if added.is_floor() and @tree.upper_bound(added.key) is some(upper) and added.value > upper {
     // It needs this one too.
-    proof last_ceiling_opposes(self, added, upper)
+    proof last_ceiling_is_strongest(self, added, upper)
     return @tree.last_ceiling(:at_most, upper)
   }
 
+  // And it needs this one if its values are lists of lists.
+  proof an_opponent_sets_a_broken_bound(self, added)
   none
 }

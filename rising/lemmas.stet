@@ -13,9 +13,9 @@ proof fn position_limits_counts<K: Ordered + Copy + Owned>(keys: [K], at: Int) {
   claim keys.count(key => key > keys[at]) <= keys.size - at - 1
 }
 
-// If `added` breaks a lower bound, the first floor that sets that bound opposes it. So no ceiling
-// can, since that would oppose the floor.
-proof fn only_floors_oppose<K: Ordered + Copy + Owned, V: Ordered + Copy + Owned>(
+// If `added` breaks a lower bound, the first floor that sets that bound is its strongest opponent.
+// No floor that reaches its key is higher, and a ceiling that opposed it would oppose that floor.
+proof fn first_floor_is_strongest<K: Ordered + Copy + Owned, V: Ordered + Copy + Owned>(
   map: RisingMap<K, V>,
   added: Observation<K, V>,
   lower: V,
@@ -27,9 +27,12 @@ proof fn only_floors_oppose<K: Ordered + Copy + Owned, V: Ordered + Copy + Owned
 
   claim floor is some(named) and map.has(named) and force_a_fall(named, added)
   claim every seen: Observation<K, V> {
-    if map.has(seen) { not force_a_fall(added, seen) }
+    if floor is some(named) and map.has(seen) { not is_stronger(seen, named, added) }
   } by {
-    if floor is some(named) and map.has(seen) { falls_add_up(named, added, seen) }
+    if floor is some(named) and map.has(seen) {
+      falls_add_up(named, added, seen)
+      order_is_transitive(lower, named.value, seen.value)
+    }
   }
 
   // Some floor sets the bound, and the first is no weaker. This step is for lists of lists.
@@ -42,8 +45,8 @@ proof fn only_floors_oppose<K: Ordered + Copy + Owned, V: Ordered + Copy + Owned
   }
 }
 
-// Likewise, if it breaks an upper bound, the last ceiling that sets that bound opposes it.
-proof fn last_ceiling_opposes<K: Ordered + Copy + Owned, V: Ordered + Copy + Owned>(
+// Likewise, if it breaks an upper bound, the last ceiling that sets that bound is the strongest.
+proof fn last_ceiling_is_strongest<K: Ordered + Copy + Owned, V: Ordered + Copy + Owned>(
   map: RisingMap<K, V>,
   added: Observation<K, V>,
   upper: V,
@@ -54,6 +57,14 @@ proof fn last_ceiling_opposes<K: Ordered + Copy + Owned, V: Ordered + Copy + Own
   require map.tree.upper_bound(added.key) is some(bound) and identical(bound, upper)
 
   claim ceiling is some(named) and map.has(named) and force_a_fall(added, named)
+  claim every seen: Observation<K, V> {
+    if ceiling is some(named) and map.has(seen) { not is_stronger(seen, named, added) }
+  } by {
+    if ceiling is some(named) and map.has(seen) {
+      falls_add_up(seen, added, named)
+      order_is_transitive(seen.value, named.value, upper)
+    }
+  }
 
   // Some ceiling sets the bound, and the last is no weaker. This step is for lists of lists.
   prove every seen: Observation<K, V> {
@@ -63,6 +74,34 @@ proof fn last_ceiling_opposes<K: Ordered + Copy + Owned, V: Ordered + Copy + Own
   } by {
     if ceiling is some(named) and map.has(seen) { a_stronger_one_opposes_too(added, seen, named) }
   }
+}
+
+// If anything opposes `added`, then `added` breaks one of the bounds at its key.
+proof fn an_opponent_sets_a_broken_bound<K: Ordered + Copy + Owned, V: Ordered + Copy + Owned>(
+  map: RisingMap<K, V>,
+  added: Observation<K, V>,
+) {
+  spec lower = map.tree.lower_bound(added.key)
+  spec upper = map.tree.upper_bound(added.key)
+
+  require added.is_ordered()
+
+  claim every seen: Observation<K, V> {
+    if map.has(seen) and force_a_fall(seen, added) { lower is some(bound) and added.value < bound }
+  } by {
+    if lower is some(bound) { order_is_transitive(added.value, seen.value, bound) }
+  }
+
+  claim every seen: Observation<K, V> {
+    if map.has(seen) and force_a_fall(added, seen) { upper is some(bound) and added.value > bound }
+  } by {
+    if upper is some(bound) { order_is_transitive(bound, seen.value, added.value) }
+  }
+}
+
+proof fn order_is_transitive<V: Ordered>(a: V, b: V, c: V) {
+  require a == a, b == b, c == c
+  claim if (a < b and b <= c) or (a <= b and b < c) { a < c }
 }
 
 // If `seen` opposes `added`, so does one that's no weaker, and that reaches at least as far.

@@ -4,16 +4,20 @@
 set -eu
 . test/support/program.sh
 
-version_type='
+records='
 pub data Version { major: Int, weight: F64, tags: List<Text> }
-Version is Ordered'
+Version is Ordered
+
+pub data Point { x: F64, y: F64 }
+Point is Ordered'
 version='Version { major: 1, weight: 1.0, tags: ["rc"] }'
+point='Point { x: 1.0, y: 1.0 }'
 
 status=0
 
 # Takes the types of the key and the value, and an example of each.
 check() {
-  write_program "map = use_every_call<$1>($2)" "$version_type" "$half" "$use_every_call"
+  write_program "map = use_every_call<$1>($2)" "$records" "$half" "$use_every_call"
   if stet prove --thorough > proof.txt 2>&1; then
     echo "$1: ok"
   else
@@ -39,4 +43,6 @@ check 'List<(F64, Text)>, (F32, List<Int>)' '[(1.0, "a")], (7.0, [7])'
 check 'List<List<Int>>, Int' '[[1]], 7'
 check 'List<List<Text>>, Text' '[["a"]], "b"'
 check 'Int, List<List<Int>>' '1, [[7]]'
+check 'List<List<Int>>, List<List<Int>>' '[[1]], [[7]]'
+check 'Point, List<Point>' "$point, [$point]"
 exit $status

@@ -12,6 +12,13 @@ proof fn summaries_are_exact<K: Ordered + Copy + Owned, V: Ordered + Copy + Owne
 
   claim every seen: Observation<K, V> {
     if tree.holds(seen) and seen.is_ceiling() { is_at_most(tree.lowest_ceiling(), seen.value) }
+  } by {
+    // An importer's proof needs these steps if its values are lists of records.
+    if tree is :branch(node) {
+      rest = lower(ceiling_of(node.observation), node.right.lowest_ceiling())
+      lower_is_no_higher(ceiling_of(node.observation), node.right.lowest_ceiling(), seen.value)
+      lower_is_no_higher(node.left.lowest_ceiling(), rest, seen.value)
+    }
   }
 
   claim if tree.highest_floor() is some(value) {
@@ -28,6 +35,12 @@ proof fn summaries_are_exact<K: Ordered + Copy + Owned, V: Ordered + Copy + Owne
     summaries_are_exact(node.left)
     summaries_are_exact(node.right)
   }
+}
+
+// If either ceiling is at most a limit, so is the lower of the two.
+proof fn lower_is_no_higher<V: Ordered + Copy + Owned>(a: V?, b: V?, limit: V) {
+  require a == a, b == b, limit == limit
+  claim if is_at_most(a, limit) or is_at_most(b, limit) { is_at_most(lower(a, b), limit) }
 }
 
 // An observation can only be in the part of a node that a search for it goes to.
