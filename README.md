@@ -1,7 +1,8 @@
 # rising
-An ordered map whose values may never fall as keys rise. Bigger parcels never cost less, and later log positions never have earlier times, so a few known points say a lot about the rest. Record what you've seen, and the map gives the tightest bounds at every key, and refuses whatever contradicts it.
+This Stet package is an ordered map whose values may never fall as keys rise. Bigger parcels never cost less, and later log positions never have earlier times, so a few known points say a lot about the rest. You record what you've seen, and the map gives you the tightest bounds at every key, and refuses whatever contradicts what it knows. It can also tell you which key to measure next, to find where a value is first reached.
 
-Add it to a program with `stet add DIR local/rising`, where DIR is this folder.
+## Using it
+Add the package to your program with `stet add DIR local/rising`, where DIR is this folder. Then put this example in src/main.stet, and run it with `stet run src/main.stet`. It prints the lines below it.
 
 ```stet
 import local/rising { RisingMap }
@@ -33,29 +34,23 @@ Bracket { after: some(500), no_later_than: none }
 Try 1000
 ```
 
-demo/main.stet is a longer program, which searches a log for a time. Build it with `stet build demo/main.stet -o tmp/demo`.
+Each thing that you record is an *observation*, and it's *current* until it's withdrawn. The map gives each one an id, counting from 1. Two observations *oppose* each other if both could only be true by a value falling, or by a key having two values. The *strongest* opponent is the one whose value is furthest on the wrong side.
 
 | Call | What it does |
 |-|-|
-| `record(key, relation, value)` | Records that the value at a key is `:exactly`, `:at_least` or `:at_most` this one, and returns the `Observation`. If the values would have to fall, it fails with a `Contradiction`, whose `opposing` observation is one that sets the broken bound. Values may stay level. |
-| `withdraw(observation)` | Takes one back, so that any that it made redundant count again. Returns false if it wasn't current. Recording the same thing twice makes two observations, which are withdrawn separately. |
-| `put_back(observation)` | Makes a withdrawn or overruled one current again, under its own id. Returns false if it's already current. See [Undoing a mistake](#undoing-a-mistake). |
-| `opponents(key, relation, value)` | Lists every current observation that opposes this one, redundant ones too, in order of key and then of age. It changes nothing, and is empty exactly when `record` would accept. |
-| `revise(withdrawals, entries, on_conflict)` | Withdraws some observations and records new entries, all or none. See [Correcting a map](#correcting-a-map). |
-| `bounds(key)` | Returns the `lower` and `upper` bound, both inclusive. A side that nothing limits is none. |
-| `bracket(target)` | Says that the first key whose value is at least the target is `after` one key and `no_later_than` another. Either may be none, and without the second the target may never be reached. The bracket's `is_in_doubt(key)` is true strictly between them. |
-| `propose(target, candidates)` | Returns the middle one of the candidates that are in doubt, or none if there are none. They may be unsorted, and repeats count once. |
-| `has(observation)`, `observations()`, `size` | Read the current observations. The list is in order of key, and then of age. |
+| `record(key, relation, value)` | It records that the value at a key is `:exactly`, `:at_least` or `:at_most` this one, and returns the `Observation`. Values may stay level. If they would have to fall, it fails with a `Contradiction`, whose `opposing` is the strongest opponent. Recording the same thing twice makes two observations, which are withdrawn separately. |
+| `bounds(key)` | It returns the `lower` and `upper` bound, both inclusive. A side that nothing limits is none. |
+| `bracket(target)` | It says that the first key whose value is at least the target is `after` one key and `no_later_than` another. Either may be none, and without the second the target may never be reached. The bracket's `is_in_doubt(key)` is true strictly between them. |
+| `propose(target, candidates)` | It returns the middle one of the candidates that are in doubt, or the smaller of two middle ones, or none if none is in doubt. The candidates may be unsorted, and repeats count once. |
+| `withdraw(observation)` | It takes an observation back, so that any that it made redundant count again. It returns false if the observation wasn't current. |
+| `opponents(key, relation, value)` | It lists every current observation that opposes this one, redundant ones too, in order of key and then of age. It changes nothing, and the list is empty exactly when `record` would accept. |
+| `revise(withdrawals, entries, on_conflict)` | It withdraws some observations and records new entries, all or none. See [Correcting a map](#correcting-a-map). |
+| `put_back(observation)` | It makes a withdrawn or overruled observation current again, under its own id, or returns false if it's already current. See [Undoing a mistake](#undoing-a-mistake). |
+| `has(observation)`, `observations()`, `size` | These read the current observations. The list is in order of key, and then of age. |
 
-An observation is a plain value, and doesn't know which map it came from. So it works on a copy of its map, but it also withdraws another map's observation whose id, key, relation and value are all the same. Every map numbers its own from 1, and a copy carries on from its original's count. So keep track of which map each is from, and if you go back to an earlier copy, drop the observations that you recorded since.
+Keys and values can be numbers, Moments, Texts, tuples and more. Read [Limits](#limits) before you use floats, lists or arrays, or copy or save a map.
 
-A map can't be saved and loaded with its ids. You can save each observation's key, relation and value, and record them again in a new map. That restores the bounds, but may give them other ids, so withdraw the new observations and not those from before.
-
-Keys and values can be of any type that has `<` and owns its data, such as numbers, Moments, Texts or tuples. NaN has no place in the order, so giving one to `record`, `put_back`, `opponents`, `bounds`, `bracket`, `propose` or `is_in_doubt`, or in an entry to `revise`, panics, even inside a tuple. Check floats from outside first. A function that records in maps of different types can pass on the `Contradiction`, `RevisionError` or `PutBackError` of only one of them, and has to catch the others. Stet won't print a whole `Bounds`, `Bracket` or `Revision` that holds a Text or a list, so print its fields.
-
-`propose` sorts its candidates, `observations` copies everything, and `opponents` and `revise` take logarithmic time for each entry, withdrawal and observation returned. The other calls take time logarithmic in the number of observations. With a million Int observations, those took 0.2 to 0.8 microseconds for keys in order, and 2 to 4 for shuffled keys (test/million.stet). A small revision took up to 3 microseconds, and overruling the whole million took 1 to 2 seconds, and putting them back in a shuffled order 2 to 3 (test/big_revisions.stet). Values are copied at each level of the tree, so a very long one slows the calls around it. One Text of a megabyte, as the highest value, took `record` from 1 microsecond to 300.
-
-A map's memory is bounded by its current observations, however many have been withdrawn. Withdrawals do leave gaps between the ids in use, which can cost up to 48 bytes more for each current observation. 200,000 Int observations take about 15 MB, or 24 MB if 63 others were recorded and withdrawn after each. More withdrawals than that add nothing (test/memory.sh).
+demo/main.stet is a longer program, which searches a log for a time. Run it from this folder with `stet run demo/main.stet`.
 
 ## Correcting a map
 When prices change, the new ones contradict the old. `opponents` shows all that's in the way, and `revise` makes the whole correction or none of it.
@@ -137,15 +132,11 @@ Withdrawn: true
 | `:id_in_use(id)` | A different current observation has this id. |
 | `:opposed(opposing)` | It contradicts a current observation, and `opposing` opposes it most strongly. |
 
-The map doesn't know whether it once held the very observation that you give it. It takes one that was built by hand, or that came from another map, as long as the id has been given out and is free, and nothing opposes it. The original then can't be put back until that one is withdrawn.
-
 ## What's proved
-These rules are proved for maps whose keys and values are both Int, both Text, both F64, both Moment or both `(Int, F64, Text)`, and for Int keys with Moment values. Where both are `List<Text>`, only the rules under "Each call" are, apart from the one on proposals. The claims are in rising.stet, revision.stet, tree.stet, ids.stet, proved.stet and curves.stet.
+The prover has shown that the rules in this section hold for every input, for the types of key and value that are listed at its end.
 
-Two observations *oppose* each other if both could only be true by a value falling, or by a key having two values. The strongest opponent is the one whose value is furthest on the wrong side.
-
-Each call:
-- A call that isn't given NaN returns, with no panic and no endless loop, unless it runs out of memory, stack or ids (see below).
+Each call does what it says:
+- A call that isn't given NaN returns, with no panic and no endless loop, unless it runs out of memory, stack or ids (see [Panics](#panics)).
 - NaN never gets into a map, and a question whose key, value, target or candidates hold one is never answered, even if it's inside a tuple. Those calls panic, as does a revision with NaN in any entry. `has` and `withdraw` just return false.
 - No two current observations contradict each other, or share an id. A new observation is refused only if a current one opposes it. One that opposes it most strongly is named, and nothing changes.
 - Recording adds just that observation, and withdrawing removes just that one. `has`, `observations` and `size` agree on which are current, and the list is in order of key and then of age.
@@ -174,20 +165,56 @@ The answers couldn't be tighter. Here a *curve* has a value at every key of its 
 - For each value within a key's bounds, including the bounds themselves, some curve has that value there.
 - For each key in a bracket, including `no_later_than`, some curve first reaches the target there. Without `no_later_than`, some curve never reaches it. These two leave out a target that's the least value of its type, such as `""`, which the map doesn't know that every key reaches.
 
+These rules are proved for maps whose keys and values are both Int, both Text, both F64, both Moment or both `(Int, F64, Text)`, and for Int keys with Moment values. Where both are `List<Text>`, only the first group is proved, apart from its rule on proposals. Other types run the same generic code, but these proofs aren't made for them.
+
 ## What's only tested
-- That no other proposal has a better worst case. The tests list every curve of a small world.
-- That what was overruled can be put back in any order.
-- That an observation which is put back has your sign of a zero.
-- That NaN is refused inside a list.
-- That a failed revision doesn't change which of several equally strong opponents is named later. It may leave the tree in another shape.
-- That a revision which needs too many ids fails, and doesn't panic, if one of the three reasons applies.
-- Which programs can be released, as the next section describes (test/importer.sh, test/unrelated_claim.sh, test/hard_types.sh and slow/importer_types.sh).
-- The text of messages, and speed, including that a call takes logarithmic time. slow/withdrawing.sh times withdrawing against an earlier version.
-- That a map's memory is bounded by its current observations, and how many bytes that is (tests/memory.tests and test/memory.sh).
+- No other proposal has a better worst case. The tests list every curve of a small world.
+- What was overruled can be put back in any order.
+- An observation that's put back has your sign of a zero.
+- NaN is refused inside a list.
+- A failed revision doesn't change which of several equally strong opponents is named later, though it may leave the tree in another shape.
+- A revision that needs too many ids fails, and doesn't panic, if one of the three reasons applies.
+- Messages have the text that the examples show, and the examples run as shown (test/readme.sh).
+- The calls are as fast as [Speed](#speed) says, including that they take logarithmic time. slow/withdrawing.sh times withdrawing against an earlier version.
+- A map's memory is bounded by its current observations, and is as large as [Memory](#memory) says (tests/memory.tests and test/memory.sh).
+- Programs can be released as [the last of the limits](#when-the-package-can-stop-your-release) says (test/importer.sh, test/unrelated_claim.sh, test/hard_types.sh and slow/importer_types.sh).
 
-Other types of key and value run the same generic code, but the proofs above aren't made for them.
+## Limits
+### Keys and values
+Keys and values can be of any type that has `<` and owns its data. Generic types bring two restrictions. A function that records in maps of different types can pass on the `Contradiction`, `RevisionError` or `PutBackError` of only one of them, and has to catch the others. And Stet won't print a whole `Bounds`, `Bracket` or `Revision` that holds a Text or a list, so print its fields.
 
-## When the package can stop your release
+### Panics
+These are checked at run time, and each is a panic:
+- You give NaN to `record`, `put_back`, `opponents`, `bounds`, `bracket`, `propose` or `is_in_doubt`, or in an entry to `revise`, even inside a tuple or a list. NaN has no place in the order, so check floats from outside first. An observation that you look for or withdraw may hold one, and then just isn't current.
+- You record in a map that has already accepted 2^56 observations, or make a revision that would succeed but for going past that number.
+- The program runs out of stack, in a call that recurses down a tree.
+
+### Copying and saving
+An observation is a plain value, and doesn't know which map it came from. So it works on a copy of its map, but it also withdraws another map's observation whose id, key, relation and value are all the same. Every map numbers its own from 1, and a copy carries on from its original's count. So keep track of which map each is from, and if you go back to an earlier copy, drop the observations that you recorded since.
+
+Nor does the map know whether it once held the very observation that you put back. It takes one that was built by hand, or that came from another map, as long as the id has been given out and is free, and nothing opposes it. The original then can't be put back until that one is withdrawn.
+
+A map can't be saved and loaded with its ids. You can save each observation's key, relation and value, and record them again in a new map. That restores the bounds, but may give them other ids, so withdraw the new observations and not those from before.
+
+### Speed
+Most calls take time that's logarithmic in the number of observations. `opponents` and `revise` take that long for each entry, withdrawal and observation returned. `propose` sorts its candidates, and `observations` copies everything.
+
+These times are for a million Int observations (test/million.stet and test/big_revisions.stet).
+
+| Job | Time |
+|-|-|
+| One logarithmic call, with keys in order | 0.2 to 0.8 microseconds |
+| One logarithmic call, with shuffled keys | 2 to 4 microseconds |
+| A small revision | Up to 3 microseconds |
+| Overruling the whole million | 1 to 2 seconds |
+| Putting them back in a shuffled order | 2 to 3 seconds |
+
+Values are copied at each level of the tree, so a very long one slows the calls around it. One Text of a megabyte, as the highest value, took `record` from 1 microsecond to 300.
+
+### Memory
+A map's memory is bounded by its current observations, however many have been withdrawn. Withdrawals do leave gaps between the ids in use, which can cost up to 48 bytes more for each current observation. 200,000 Int observations take about 15 MB, or 24 MB if 63 others were recorded and withdrawn after each. More withdrawals than that add nothing.
+
+### When the package can stop your release
 A program that has nothing of its own to prove is released, whatever its keys and values are. Tests, `require`, `tested claim` and `claim never uses` don't count as something to prove.
 
 Once it has any other `claim`, a `proved require`, a `prove` step or an `invariant`, even one that has nothing to do with the map, Stet proves some of this package's claims again for your keys and values. Those are the ones that keep a map sound, in the calls that you make, and any that your own claims rely on. That can take about a minute the first time. Your release stops exactly when the prover can't finish one of them, and the message then names a line in deps/. This is the price of letting your claims assume that any map they're given is sound.
@@ -199,18 +226,12 @@ If your release is stopped, do one of these:
 - Move your proved code into a package of its own that doesn't use the map, and run `stet prove` there.
 - Make each of your claims a `tested claim`, and remove the other lines that need a proof.
 
-## What's checked at run time
-Each of these is a panic:
-- A key, a value, a target or a candidate that holds NaN, unless it's in an observation that you look for or withdraw.
-- Recording in a map that has already accepted 2^56 observations, or a revision that would succeed but for going past that number.
-- Running out of stack, in a call that recurses down a tree.
-
 ## Working on the package
 Run `stet test` as you work. A change is ready when `stet prove --thorough` and `stet test --thorough --scripts` pass. Each kind of check has its own place.
 
 | Place | What goes there | What runs it |
 |-|-|-|
-| Beside the code | Claims about one call or one type. | `stet prove` |
+| Beside the code | Claims about one call or one type. Their terms and lemmas are in the specs.stet and lemmas.stet of rising/ and tree/. | `stet prove` |
 | proved.stet and curves.stet | Laws that span several calls, and the types that everything is proved for. | `stet prove` |
 | rising.tests, tree.tests and ids.tests | Each module's own tests, which can see its private names. | `stet test` |
 | tests/ | Tests that use the package as an importer does, with a file for each topic or model. | `stet test` |
