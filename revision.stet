@@ -24,7 +24,7 @@ RevisionError<K: Shown, V: Shown> is Shown {
     match self {
       :not_current(withdrawal) => "observation {withdrawal.id} isn't current: {withdrawal}"
       :entries_contradict(position, earlier) => "entry {position} contradicts entry {earlier}"
-      :opposed(position, opposing) => contradiction_text("entry {position}", opposing)
+      :opposed(position, opposing) => contradiction_text("entry ", position, opposing)
     }
   }
 }

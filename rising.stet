@@ -35,11 +35,16 @@ pub fn Bracket.is_in_doubt<K: Ordered>(self, key: K) -> Bool {
 pub data Contradiction<K, V> { opposing: Observation<K, V> }
 
 Contradiction<K: Shown, V: Shown> is Shown {
-  fn text(self) -> Text { contradiction_text("it", @opposing) }
+  fn text(self) -> Text { contradiction_text("it", "", @opposing) }
 }
 
-fn contradiction_text<K: Shown, V: Shown>(subject: Str, opposing: Observation<K, V>) -> Text {
-  "{subject} contradicts observation {opposing.id}: {opposing}"
+// The subject has two pieces, such as "entry " and 3, since joining them first would be slower.
+fn contradiction_text<N: Shown, K: Shown, V: Shown>(
+  noun: Str,
+  number: N,
+  opposing: Observation<K, V>,
+) -> Text {
+  "{noun}{number} contradicts observation {opposing.id}: {opposing}"
 }
 
 // Why an observation wasn't put back. If it opposes several current ones, `opposed` names one that
@@ -54,7 +59,7 @@ PutBackError<K: Shown, V: Shown> is Shown {
     match self {
       :unknown_id(id) => "id {id} was never given out"
       :id_in_use(id) => "id {id} is in use by a different observation"
-      :opposed(opposing) => contradiction_text("it", opposing)
+      :opposed(opposing) => contradiction_text("it", "", opposing)
     }
   }
 }
