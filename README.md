@@ -240,3 +240,5 @@ Run `stet test` as you work. A change is ready when `stet prove --thorough` and 
 | bench/ | Programs that have to be measured in an optimized build. | A script in test/ |
 
 The scripts that import the package share test/support/program.sh. A new call needs a line there, and a case in proved.stet's `Call`.
+
+Some proof steps are only needed for an importer's types. `stet prove --prune` removes those unless a comment is directly above them, so run slow/importer_types.sh after it.

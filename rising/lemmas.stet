@@ -29,18 +29,20 @@ proof fn first_floor_is_strongest<K: Ordered + Copy + Owned, V: Ordered + Copy +
   claim every seen: Observation<K, V> {
     if floor is some(named) and map.has(seen) { not is_stronger(seen, named, added) }
   } by {
+    // A ceiling would oppose `named`, and a higher floor would be above the bound.
     if floor is some(named) and map.has(seen) {
       falls_add_up(named, added, seen)
       order_is_transitive(lower, named.value, seen.value)
     }
   }
 
-  // Some floor sets the bound, and the first is no weaker. This step is for lists of lists.
+  // Some floor sets the bound, and opposes `added`.
   prove every seen: Observation<K, V> {
     if map.has(seen) and holds_up(seen, added.key) and seen.value == lower {
       floor is some(named) and force_a_fall(named, added)
     }
   } by {
+    // The first one is no weaker than that.
     if floor is some(named) and map.has(seen) { a_stronger_one_opposes_too(added, seen, named) }
   }
 }
@@ -60,18 +62,20 @@ proof fn last_ceiling_is_strongest<K: Ordered + Copy + Owned, V: Ordered + Copy 
   claim every seen: Observation<K, V> {
     if ceiling is some(named) and map.has(seen) { not is_stronger(seen, named, added) }
   } by {
+    // A floor would oppose `named`, and a lower ceiling would be below the bound.
     if ceiling is some(named) and map.has(seen) {
       falls_add_up(seen, added, named)
       order_is_transitive(seen.value, named.value, upper)
     }
   }
 
-  // Some ceiling sets the bound, and the last is no weaker. This step is for lists of lists.
+  // Some ceiling sets the bound, and opposes `added`.
   prove every seen: Observation<K, V> {
     if map.has(seen) and holds_down(seen, added.key) and seen.value == upper {
       ceiling is some(named) and force_a_fall(added, named)
     }
   } by {
+    // The last one is no weaker than that.
     if ceiling is some(named) and map.has(seen) { a_stronger_one_opposes_too(added, seen, named) }
   }
 }
